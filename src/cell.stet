@@ -1,0 +1,53 @@
+// How objects are stored in a page.
+//
+// A page holds cells, one after another, and then zeros. A cell is a header word, then its links,
+// and then its data. An object that fits in a page is one cell. A larger one is a cell on each of
+// several pages in a row, so that any machine can scan a page without looking at another.
+import ./layout { Address, Layout }
+
+pub data Header {
+  words: Size,  // The size of the whole cell, with its header.
+  links: Size,
+  continues: Bool,  // The object goes on at the start of the next page.
+}
+
+// The fields are as narrow as the page size allows, since a small word is cheap to send.
+pub fn Header.pack(self, layout: Layout) -> u64 {
+  require @links < @words <= layout.page_words()
+
+  u64((((@words << layout.page_shift) + @links) << 1) + Int(@continues))
+}
+
+pub fn unpack(layout: Layout, word: u64) -> Header {
+  sizes = Int(word >> 1)
+  Header {
+    words: sizes >> layout.page_shift,
+    links: sizes & (layout.page_words() - 1),
+    continues: word & 1 == 1,
+  }
+}
+
+// A zero word is an empty slot, so a link is stored as one more than its target.
+pub fn link_to(target: Address?) -> u64 {
+  if target is some(address) { u64(address + 1) } else { 0 }
+}
+
+// Calls `visit` with each address that the cell keeps alive. `words` begins with its header.
+pub inline fn each_target(layout: Layout, address: Address, words: [u64], visit: fn(Address)) {
+  header = unpack(layout, words[0])
+  if header.continues { visit(layout.page_start(layout.page_of(address) + 1)) }
+  for link in words[1..1 + header.links] {
+    if link != 0 { visit(Int(link - 1)) }
+  }
+}
+
+// Returns where each of a page's cells starts, within the page.
+pub fn starts(layout: Layout, page: [u64]) -> List<Size> {
+  var found = List<Size>(), at = 0
+  while at < page.size and page[at] != 0 {
+    found.push(at)
+    at += unpack(layout, page[at]).words
+  }
+
+  found
+}

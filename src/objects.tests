@@ -1,0 +1,56 @@
+// Its pages have four words, and all stay in the cache.
+fn small_heap() -> ObjectHeap {
+  ObjectHeap.new(Layout { servers: 2, page_shift: 2, stripe_shift: 2 }, 100)
+}
+
+fn ObjectHeap.targets(self, address: Address) -> List<Int> {
+  layout = @memory.layout
+  page = @memory.cache.page(layout.page_of(address))
+  var found = List<Int>()
+  cell.each_target(layout, address, page[layout.within_page(address)..], to => found.push(to))
+  found
+}
+
+test "an object that doesn't fit in the rest of a page starts the next" {
+  var heap = small_heap()
+  addresses = [(0, 0), (1, 0), (0, 1), (0, 8), (3, 0)].map(
+    ((links, bytes)) => heap.allocate(links, bytes).address
+  )
+  expect addresses == [0, 1, 4, 6, 8] and heap.memory.page_count == 3
+  expect cell.starts(heap.memory.layout, heap.memory.cache.page(0)) == [0, 1]
+  expect cell.starts(heap.memory.layout, heap.memory.cache.page(1)) == [0, 2]
+}
+
+test "a large object is a chain of cells, and its data is never taken for links" {
+  var heap = small_heap()
+  small = heap.allocate(0, 0)
+  large = heap.allocate(4, 24)
+  expect large.address == 4 and large.page_count(heap.memory.layout) == 3
+
+  heap.set_link(large, 2, small)
+  heap.set_link(large, 3, large)
+  expect heap.targets(4) == [8, 0] and heap.targets(8) == [12, 4] and heap.targets(12) == []
+
+  heap.set_link(large, 2, none)
+  expect heap.targets(4) == [8]
+  expect heap.allocate(0, 0).address == 14
+}
+
+test "a write changes just the words that hold its bytes" {
+  var heap = small_heap()
+  object = heap.allocate(0, 24)
+  heap.memory.cache.mark_clean(0)
+  heap.write(object, 3, 0)
+  expect heap.memory.cache.changes(0) == []
+  heap.write(object, 15, 2)
+  expect heap.memory.cache.changes(0).map(change => change.address) == [2, 3]
+}
+
+test "nothing is written outside an object, or outside the heap" {
+  var heap = small_heap()
+  object = heap.allocate(1, 5)
+  expect heap.set_link(object, 1, none) fails :no_such_slot
+  expect heap.write(object, 4, 2) fails :outside_data
+  expect heap.allocate(3 << 30, 0) fails :heap_is_full
+  expect heap.allocate(1 << 56, 1 << 56) fails :heap_is_full
+}
