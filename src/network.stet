@@ -1,0 +1,107 @@
+// Carries messages between the machines in rounds, counts their bytes, and keeps the credit by
+// which the main computer knows when marking is over.
+//
+// The main computer lends some credit with each message that it sends. A server keeps what arrives
+// in its purse, and has to put some in each message of its own. So when the main computer has been
+// repaid in full, no message is in transit and no server can send another. This is Mattern's credit
+// recovery. It needs no acknowledgments and no polling, and messages may overtake each other.
+import random
+
+// These are about what RDMA over Ethernet uses.
+const packet_header_bytes = 64
+const max_packet_payload = 4096
+
+pub type Machine = main_computer | server(Size)
+pub type Credit = Int where it >= 1
+pub type Delay = Int where 1 <= it <= 255
+
+pub data Settings {
+  max_delay: Delay = 1,  // Each message takes from 1 to this many rounds.
+  seed: Int = 0,
+  loan: Credit = 1 << 24,
+}
+
+pub data Envelope { to: Machine, credit: Credit, due: Int, body: List<u8> }
+
+pub data Traffic { messages: Int = 0, body_bytes: Int = 0, overhead_bytes: Int = 0 }
+
+pub fn Traffic.bytes(self) -> Int { @body_bytes + @overhead_bytes }
+
+// Returns what it takes to send this much as one message.
+pub fn with_headers(payload_bytes: Size) -> Int {
+  payload_bytes + packet_header_bytes * payload_bytes.ceil_div(max_packet_payload)
+}
+
+fn Traffic.count(edit self, envelope: Envelope) {
+  credit_bytes = u64(envelope.credit).bit_width().ceil_div(7)  // It's sent as a varint.
+  @messages += 1
+  @body_bytes += envelope.body.size
+  @overhead_bytes += with_headers(credit_bytes + envelope.body.size) - envelope.body.size
+}
+
+pub type Network {
+  settings: Settings,
+  delays: random.Rng,
+  pub readonly round: Int = 0,
+  pub readonly traffic: Traffic = Traffic {},
+  pub readonly in_transit: List<Envelope> = [],
+  pub readonly purses: List<Size>,
+  owed: Int = 0,  // This is all that the main computer can see.
+}
+  // Credit is never made or lost on the way.
+  claim @owed == @purses.sum() + @in_transit.sum(envelope => envelope.credit)
+
+pub fn Network.new(server_count: Size, settings: Settings) -> Network {
+  Network { settings, delays: random.new(settings.seed), purses: List.filled(server_count, 0) }
+}
+
+pub fn Network.is_repaid(self) -> Bool {
+  claim result == (@in_transit.is_empty() and @purses.all(purse => purse == 0))
+
+  @owed == 0
+}
+
+pub fn Network.send_from_main(edit self, server: Size, take body: List<u8>) {
+  envelope = @seal(:server(server), @settings.loan, body)
+  @owed += envelope.credit
+  @in_transit.push(envelope)
+}
+
+pub fn Network.send_from_server(
+  edit self,
+  server: Size,
+  to: Machine,
+  credit: Credit,
+  take body: List<u8>,
+) {
+  require credit <= @purses[server]
+
+  envelope = @seal(to, credit, body)
+  @purses[server] -= envelope.credit
+  @in_transit.push(envelope)
+}
+
+fn Network.seal(edit self, to: Machine, credit: Credit, take body: List<u8>) -> Envelope {
+  due = @round + @delays.between(1, @settings.max_delay)
+  envelope = Envelope { to, credit, due, body }
+  @traffic.count(envelope)
+  envelope
+}
+
+// Moves on by one round, and returns the messages that arrive in it.
+pub fn Network.next_round(edit self) -> List<Envelope> {
+  @round += 1
+  var arrived = List<Envelope>()
+  for at in reverse 0..@in_transit.size {
+    if @in_transit[at].due > @round { continue }
+    envelope = @in_transit.swap_remove(at)
+    match envelope.to {
+      :main_computer => @owed -= envelope.credit
+      :server(server) => @purses[server] += envelope.credit
+    }
+
+    arrived.push(envelope)
+  }
+
+  arrived
+}
