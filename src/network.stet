@@ -40,7 +40,7 @@ fn Traffic.count(edit self, envelope: Envelope) {
 }
 
 pub type Network {
-  settings: Settings,
+  pub readonly settings: Settings,
   delays: random.Rng,
   pub readonly round: Int = 0,
   pub readonly traffic: Traffic = Traffic {},

@@ -1,0 +1,65 @@
+import ./cell { Header }
+import ./message { Briefing }
+import ./network { Machine, Settings }
+
+// Server 0 of 3 has the addresses 0 to 7, in two pages. Server 1 has 8 to 15.
+const three_servers = Layout { servers: 3, page_shift: 2, stripe_shift: 3 }
+
+type Rig { server: Server, words: List<u64>, network: Network }
+
+// The cell at 0 links to 4, 8 and 16. The cell at 4 links to 9.
+fn Rig.new(loan: Int) -> Rig {
+  words: List<u64> = [
+    Header { words: 4, links: 3, continues: false }.pack(three_servers),
+    cell.link_to(4),
+    cell.link_to(8),
+    cell.link_to(16),
+    Header { words: 2, links: 1, continues: false }.pack(three_servers),
+    cell.link_to(9),
+    0,
+    0,
+  ]
+
+  Rig { server: Server.new(three_servers, 0), words, network: Network.new(3, Settings { loan }) }
+}
+
+// Runs a round in which the server gets this message, and returns what it sends.
+fn Rig.deliver(edit self, incoming: Message) -> List<(Machine, Int, List<u32>)> {
+  @network.send_from_main(0, incoming.encode())
+  _ = @network.next_round()
+  @server.receive(incoming, @network.round, edit @words)
+  @server.work(@words, edit @network)
+  @network.in_transit.map(sent => (sent.to, sent.credit, message.decode(sent.body).links))
+}
+
+test "links that overtake the briefing wait for it, and a link to a stale page is passed on" {
+  var rig = Rig.new(50)
+  expect rig.deliver(Message { links: [0, 4] }) == [] and rig.server.marker.marks.is_empty()
+  expect rig.deliver(Message { briefing: Briefing { stale_pages: [1] } })
+    == [(:main_computer, 1, [4]), (:server(1), 49, [0]), (:server(2), 50, [0])]
+  expect rig.server.marker.marks.list() == [0]
+}
+
+test "a page that's sent back is scanned with its changes" {
+  var rig = Rig.new(2)
+  briefing = Briefing { offsets: [5], words: [cell.link_to(17)] }
+  expect rig.deliver(Message { briefing, links: [4] }) == [(:server(2), 2, [1])]
+}
+
+test "a server that's short of credit sends its links through the main computer" {
+  var rig = Rig.new(1)
+  expect rig.deliver(Message { briefing: Briefing {}, links: [0] })
+    == [(:main_computer, 1, [8, 9, 16])]
+}
+
+test "an idle server waits before it returns its credit" {
+  var rig = Rig.new(50)
+  expect rig.deliver(Message { briefing: Briefing {} }) == []
+  for _ in 0..8 {
+    expect rig.network.in_transit.is_empty()
+    _ = rig.network.next_round()
+    rig.server.work(rig.words, edit rig.network)
+  }
+
+  expect rig.network.next_round().size == 1 and rig.network.is_repaid()
+}
