@@ -1,0 +1,160 @@
+import random
+import ./network { Machine }
+import ./objects { Object, ObjectHeap }
+
+// A heap, beside a plain graph of the same objects that knows nothing of pages or machines.
+type World {
+  heap: ObjectHeap,
+  objects: List<Object> = [],
+  slots: List<List<Int?>> = [],
+  live: List<Int> = [],
+  rng: random.Rng,
+}
+
+// The pages are tiny, so that many objects span several, and most links cross between machines.
+fn World.new(seed: Int) -> World {
+  var rng = random.new(seed)
+  page_shift = rng.between(1, 5)
+  shape = Layout { servers: rng.between(1, 6), page_shift, stripe_shift: page_shift + rng.below(3) }
+
+  World { heap: ObjectHeap.new(shape, rng.between(1, 40)), rng }
+}
+
+fn World.pick(edit self) -> Int { @rng.choice(@live) else panic("there's a live object") }
+
+fn World.mutate(edit self) {
+  for _ in 0..@rng.between(1, 40) {
+    links = @rng.below(if @rng.chance(0.1) { 20 } else { 4 })
+    @live.push(@objects.size)
+    @objects.push(@heap.allocate(links, @rng.below(40)))
+    @slots.push(List.filled(links, none))
+  }
+
+  for _ in 0..@rng.below(150) {
+    from = @pick()
+    if @slots[from].is_empty() { continue }
+    slot = @rng.below(@slots[from].size)
+    to: Int? = if @rng.chance(0.2) { none } else { @pick() }
+    @slots[from][slot] = to
+    @heap.set_link(@objects[from], slot, to.map(index => @objects[index]))
+  }
+}
+
+fn World.ordinary_trace(self, roots: [Int]) -> List<Int> {
+  var reached = Set<Int>(), to_visit = copy roots
+  while to_visit.pop() is some(index) {
+    if reached.add(index) { to_visit.extend(@slots[index].filter_map(slot => slot)) }
+  }
+
+  reached.keys().sorted()
+}
+
+// The answer mustn't depend on the methods, so these are chosen at random.
+fn World.any_decisions(edit self) -> List<Decision> {
+  var decisions = plan.decide(@heap.memory.layout, @heap.memory.cache)
+  for edit decision in decisions {
+    decision.method = if @rng.chance(0.5) { :trace_here } else { :send_back }
+  }
+
+  decisions
+}
+
+// A small loan makes servers run short of credit.
+fn World.any_settings(edit self) -> Settings {
+  Settings {
+    max_delay: @rng.between(1, 5),
+    seed: @rng.below(1000),
+    loan: if @rng.chance(0.5) { @rng.between(1, 4) } else { 1 << 24 },
+  }
+}
+
+// Overwrites the servers' stale words with a header that's far too large, so that a scan of one
+// panics. That's all of a page that's kept, and the changed words of one that's sent back.
+fn World.poison_stale_words(edit self, decisions: [Decision]) {
+  edit memory = @heap.memory
+  shape = memory.layout
+  for decision in decisions {
+    first = shape.page_start(decision.page)
+    addresses: List<Int> = match decision.method {
+      :trace_here => List.filled_by(shape.page_words(), at => first + at)
+      :send_back => memory.cache.changes(decision.page).map(change => change.address)
+    }
+
+    for address in addresses {
+      memory.servers[shape.home(address)][shape.offset_at_home(address)] = u64.max_value()
+    }
+  }
+}
+
+test "the survivors are those of an ordinary trace, pause after pause" (seed: Int) {
+  var world = World.new(seed)
+  for _ in 0..3 {
+    world.mutate()
+    roots = List.filled_by(world.rng.below(5), _ => world.pick())
+    decisions = world.any_decisions()
+    settings = world.any_settings()
+    addresses = roots.map(root => world.objects[root].address)
+
+    // The poison would outlast the pause on a kept page, so it goes in a copy.
+    var poisoned = copy world
+    poisoned.poison_stale_words(decisions)
+    wary = mark(edit poisoned.heap.memory, addresses, decisions, settings)
+    marking = mark(edit world.heap.memory, addresses, decisions, settings)
+    expect wary.network.traffic == marking.network.traffic
+
+    expected = world.ordinary_trace(roots)
+    shape = world.heap.memory.layout
+    for index, object in world.objects {
+      for part in 0..object.page_count(shape) {
+        address = object.address + shape.page_start(part)
+        expect marking.is_marked(world.heap.memory, address) == expected.has(index)
+      }
+    }
+
+    // No machine marked anything else, such as a cell on a stale page.
+    marks =
+      marking.main_marker.marks.count() + marking.servers.sum(each => each.marker.marks.count())
+    expect marks == expected.sum(index => world.objects[index].page_count(shape))
+    expect world.heap.memory.cache.modified_pages() == marking.kept_pages.list()
+    world.live = expected
+  }
+}
+
+test "the traffic that's counted is the traffic that arrived" (seed: Int) {
+  var world = World.new(seed)
+  world.mutate()
+  roots = List.filled_by(3, _ => world.pick()).map(root => world.objects[root].address)
+  decisions = world.any_decisions()
+  settings = world.any_settings()
+  var marking = start(edit world.heap.memory, roots, decisions, settings)
+  var bodies = List<List<u8>>()
+  while not marking.network.is_repaid() {
+    for envelope in marking.network.in_transit {
+      if envelope.due == marking.network.round + 1 { bodies.push(envelope.body) }
+    }
+
+    marking.run_round(edit world.heap.memory)
+  }
+
+  expect marking.network.traffic.messages == bodies.size
+  expect marking.network.traffic.body_bytes == bodies.sum(body => body.size)
+  expect marking.links_sent == bodies.sum(body => message.decode(body).links.size)
+}
+
+test "a list that changes server at every link costs one message for each" {
+  var heap = ObjectHeap.new(Layout { servers: 3, page_shift: 1, stripe_shift: 1 }, 1)
+  objects = List.filled_by(1000, _ => heap.allocate(1, 0))
+  for at in 1..1000 { heap.set_link(objects[at - 1], 0, objects[at]) }
+  decisions = plan.decide(heap.memory.layout, heap.memory.cache)
+    .map(decision => Decision { ..decision, method: :send_back })
+  marking = mark(edit heap.memory, [objects[0].address], decisions, Settings {})
+  expect objects.all(object => marking.is_marked(heap.memory, object.address))
+
+  // There are also three briefings, and the last server returns all of the credit.
+  expect marking.network.traffic.messages == 999 + 3 + 1
+}
+
+test "an empty heap needs no messages" {
+  var memory = Memory.new(Layout { servers: 3, page_shift: 1, stripe_shift: 1 }, 1)
+  expect mark(edit memory, [], [], Settings {}).network.traffic.bytes() == 0
+}
