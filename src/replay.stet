@@ -1,0 +1,102 @@
+// Plays a workload's steps on the heap, and collects at each pause.
+import bitset { BitSet }
+import ./cache { Capacity }
+import ./layout { Address, Layout }
+import ./marking
+import ./network { Settings, Traffic }
+import ./objects { Object, ObjectHeap }
+import ./plan { Decision }
+import ./workload { Step }
+
+pub type BadName = unknown(Text) | taken(Text)
+
+pub BadName is Shown {
+  fn text(self) -> Text {
+    match self {
+      :unknown(name) => "'{name}' was never made, or didn't survive a pause"
+      :taken(name) => "there's already an object called '{name}'"
+    }
+  }
+}
+
+// What one pause found, and what it cost.
+pub data Outcome {
+  objects_before: Size,
+  survivors: Size,
+  decisions: List<Decision>,
+  rounds: Int,
+  links_sent: Int,
+  briefing_bytes: Int,
+  traffic: Traffic,
+
+  // What fetching everything would have cost.
+  remote_pages: Size,
+  fetch_bytes: Int,
+}
+
+pub type Replay {
+  heap: ObjectHeap,
+  settings: Settings,
+  objects: Map<Text, Object> = Map(),  // Those that haven't been collected, oldest first.
+  roots: Set<Address> = Set(),
+}
+
+pub fn Replay.new(layout: Layout, cache_pages: Capacity, settings: Settings) -> Replay {
+  Replay { heap: ObjectHeap.new(layout, cache_pages), settings }
+}
+
+// Returns an outcome if the step is a pause.
+pub fn Replay.apply(edit self, step: Step) -> Outcome? {
+  match step {
+    :new(name, links, data_bytes) => {
+      if @objects.has(name) { fail BadName.taken(name) }
+      @objects[name] = @heap.allocate(links, data_bytes)
+    }
+    :link(name, slot, target) => @heap.set_link(@find(name), slot, @find(target))
+    :unlink(name, slot) => @heap.set_link(@find(name), slot, none)
+    :write(name, offset, bytes) => @heap.write(@find(name), offset, bytes)
+    :read(name) => @heap.read(@find(name))
+    :root(name) => @roots.add(@find(name).address)
+    :unroot(name) => @roots.swap_remove(@find(name).address)
+    :pause => return @pause()
+  }
+
+  none
+}
+
+fn Replay.find(self, name: Str) -> Object { @objects.get(name) else fail BadName.unknown(name) }
+
+pub fn Replay.pause(edit self) -> Outcome {
+  objects_before = @objects.size
+  remote_pages = @remote_pages()
+  decisions = plan.decide(@heap.memory.layout, @heap.memory.cache)
+  marked = marking.mark(edit @heap.memory, @roots.keys(), decisions, @settings)
+  @objects.retain((_, object) => marked.is_marked(@heap.memory, object.address))
+  Outcome {
+    objects_before,
+    survivors: @objects.size,
+    decisions,
+    rounds: marked.network.round,
+    links_sent: marked.links_sent,
+    briefing_bytes: marked.briefing_bytes,
+    traffic: marked.network.traffic,
+    remote_pages,
+    fetch_bytes: network.with_headers(remote_pages * @heap.memory.layout.page_bytes()),
+  }
+}
+
+// Counts the pages that aren't in the cache. Those that an earlier pause found empty are left out,
+// since an ordinary collector would have freed them.
+fn Replay.remote_pages(self) -> Size {
+  layout = @heap.memory.layout
+  var in_use = BitSet.new()
+  for _, object in @objects {
+    first = layout.page_of(object.address)
+    for page in first..first + object.page_count(layout) { in_use.add(page) }
+  }
+
+  in_use.iter().filter(page => not @heap.memory.cache.has(page)).size
+}
+
+// Returns the names of the objects that haven't been collected, oldest first.
+pub fn Replay.names(self) -> List<Text> { @objects.keys() }

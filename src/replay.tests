@@ -1,0 +1,107 @@
+// Pages have eight words, and go to two servers in turn.
+fn small_replay(cache_pages: Capacity) -> Replay {
+  Replay.new(Layout { servers: 2, page_shift: 3, stripe_shift: 3 }, cache_pages, Settings {})
+}
+
+// Plays steps that are separated by semicolons, and then pauses.
+fn Replay.play(edit self, steps: Str) -> Outcome {
+  for line in steps.split(';') {
+    if workload.parse(line) is some(step) { _ = @apply(step) }
+  }
+
+  @pause()
+}
+
+test "a link that was replaced on the main computer doesn't keep its old target alive" {
+  var replay = small_replay(1)
+  _ = replay.play(
+    "new tag 1 48; new old 0 56; new fresh 0 56; root tag; root fresh; link tag 0 old"
+  )
+  expect replay.names() == ["tag", "old", "fresh"]
+
+  // Reading `old` evicts the tag's page, so that its server has the link to `old`.
+  outcome = replay.play("read old; link tag 0 fresh; unroot fresh")
+  expect outcome.decisions.size == 1 and replay.names() == ["tag", "fresh"]
+  expect outcome.objects_before == 3 and outcome.survivors == 2
+}
+
+test "a collected object can't be used, but its name can be given to another" {
+  var replay = small_replay(1)
+  expect replay.play("new a 1 0; new b 1 0; link a 0 b; link b 0 a").survivors == 0
+  expect replay.play("root a") fails BadName.unknown("a")
+  expect replay.play("new a 0 0; root a").survivors == 1
+  expect replay.play("new a 0 0") fails BadName.taken("a")
+}
+
+test "fetching everything leaves out cached pages, and those that were found empty" {
+  var replay = small_replay(2)
+  first = replay.play("new garbage 0 168; new kept 0 280; root kept")
+  expect first.remote_pages == 6 and first.fetch_bytes == 6 * 64 + 64
+  expect replay.pause().remote_pages == 3
+}
+
+type Name = a | b | c | d | e
+type Slot = Int where 0 <= it < 9
+
+type Move =
+  | make(Name)
+  | link(Name, Slot, Name)
+  | unlink(Name, Slot)
+  | touch(Name)
+  | root(Name)
+  | unroot(Name)
+  | pause
+
+fn Move.line(self) -> Text {
+  match self {
+    :make(name) => "new {name.name} 9 {8 * Int(name)}"
+    :link(name, slot, target) => "link {name.name} {slot} {target.name}"
+    :unlink(name, slot) => "unlink {name.name} {slot}"
+    :touch(name) => "read {name.name}"
+    :root(name) => "root {name.name}"
+    :unroot(name) => "unroot {name.name}"
+    :pause => "pause"
+  }
+}
+
+type Model { slots: Map<Name, [Name?; 9]> = Map(), roots: Set<Name> = Set() }
+
+// Returns false if the move has to be refused.
+fn Model.apply(edit self, move: Move) -> Bool {
+  match move {
+    :make(name) if not @slots.has(name) => @slots[name] = [none; 9]
+    :link(name, slot, to) if @slots.has(name) and @slots.has(to) => @slots[name][slot] = to
+    :unlink(name, slot) if @slots.has(name) => @slots[name][slot] = none
+    :touch(name) if @slots.has(name) => {}
+    :root(name) if @slots.has(name) => @roots.add(name)
+    :unroot(name) if @slots.has(name) => @roots.swap_remove(name)
+    :pause => {
+      var reached = copy @roots
+      for _ in Name.all {
+        for name in reached.keys() { reached.extend(@slots[name].filter_map(slot => slot)) }
+      }
+
+      @slots.retain((name, _) => reached.has(name))
+    }
+    else => return false
+  }
+
+  true
+}
+
+type SmallCapacity = Int where 1 <= it <= 12
+
+test "a workload agrees with a plain graph" (moves: List<Move>, cache_pages: SmallCapacity) {
+  var replay = small_replay(cache_pages), model = Model {}
+  for move in Name.all.map(name => Move.make(name)) + [Move.root(:a)] + moves + [Move.pause] {
+    line = move.line()
+    step = workload.parse(line) else panic("a move is a step")
+    if model.apply(move) {
+      _ = replay.apply(step)
+    } else {
+      expect replay.apply(step) fails BadName(_)
+    }
+
+    expect replay.names() == model.slots.map((name, _) => "{name.name}")
+  }
+}
