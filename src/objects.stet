@@ -13,6 +13,10 @@ pub table Refusal | message: Str {
   outside_data    | "the write goes past the end of the object's data"
 }
 
+pub Refusal is Shown {
+  fn text(self) -> Text { @message }
+}
+
 pub type ObjectHeap {
   pub memory: Memory,
   top: Size = 0,        // Where the next object may go.

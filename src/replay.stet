@@ -21,6 +21,7 @@ pub BadName is Shown {
 
 // What one pause found, and what it cost.
 pub data Outcome {
+  pause_number: Int,
   objects_before: Size,
   survivors: Size,
   decisions: List<Decision>,
@@ -39,6 +40,7 @@ pub type Replay {
   settings: Settings,
   objects: Map<Text, Object> = Map(),  // Those that haven't been collected, oldest first.
   roots: Set<Address> = Set(),
+  pauses: Int = 0,
 }
 
 pub fn Replay.new(layout: Layout, cache_pages: Capacity, settings: Settings) -> Replay {
@@ -67,12 +69,14 @@ pub fn Replay.apply(edit self, step: Step) -> Outcome? {
 fn Replay.find(self, name: Str) -> Object { @objects.get(name) else fail BadName.unknown(name) }
 
 pub fn Replay.pause(edit self) -> Outcome {
+  @pauses += 1
   objects_before = @objects.size
   remote_pages = @remote_pages()
   decisions = plan.decide(@heap.memory.layout, @heap.memory.cache)
   marked = marking.mark(edit @heap.memory, @roots.keys(), decisions, @settings)
   @objects.retain((_, object) => marked.is_marked(@heap.memory, object.address))
   Outcome {
+    pause_number: @pauses,
     objects_before,
     survivors: @objects.size,
     decisions,
