@@ -3,6 +3,7 @@ import cli
 import io
 import system
 import ./cache { Capacity }
+import ./historian
 import ./layout { Layout, ServerCount, word_bytes }
 import ./network { Delay, Settings }
 import ./replay { BadName, Outcome, Replay }
@@ -11,7 +12,8 @@ import ./workload { BadLine }
 
 // Simulates marking a heap on the memory servers that hold it.
 type Command =
-  | run(Run)  // replay a workload, and report on each pause
+  | run(Run)              // replay a workload, and report on each pause
+  | historian(Historian)  // print a made-up workload, of a mine's process historian
 
 type PageBytes = Int
   where 16 <= it <= 2_097_152 and it.is_power_of_two(),
@@ -32,7 +34,14 @@ data Run {
   survivors: Bool,                 // list the survivors
 }
 
+data Historian {
+  tags: Size = 2000,  // how many instruments there are
+  hours: Size = 72,   // how long it runs for
+  seed: Int = 0,      // chooses the alarms and the operators' edits
+}
+
 Command is cli.Cli
+Historian is cli.Cli
 Run is cli.Cli { file as "FILE" }
 
 fn Run.layout(self) -> Layout {
@@ -84,6 +93,8 @@ fn main() -> u8 {
   command = cli.read<Command>("marker") catch e { return cli.report(e) }
   io.with_stdout(print => match command {
     :run(options) => run(options, print)
+    :historian(options) =>
+      historian.generate(options.tags, options.hours, options.seed, steps => print(steps))
   }) catch failure {
     return match failure {
       Mistake(mistake) =>
