@@ -1,7 +1,7 @@
 // Decides, for each modified page, whether to trace it on the main computer or to send it back.
 //
 // The estimates use only what the main computer knows before marking: the page, and its changes.
-// They assume that all of its cells are alive, and that the pages around it are on their servers.
+// They assume that all of its cells are alive.
 import ./cache { Cache, Change }
 import ./cell
 import ./layout { Layout }
@@ -36,7 +36,7 @@ pub fn decide(layout: Layout, cache: Cache) -> List<Decision> {
   }
 
   cache.modified_pages().map(page => {
-    estimate = estimate_page(layout, page, cache.page(page), cache.changes(page))
+    estimate = estimate_page(layout, cache, page)
     Decision { page, estimate, method: cheaper(estimate) }
   })
 }
@@ -46,26 +46,28 @@ fn cheaper(estimate: Estimate) -> Method {
   if estimate.trace_here < estimate.send_back { :trace_here } else { :send_back }
 }
 
-fn estimate_page(layout: Layout, page: Size, words: [u64], changes: [Change]) -> Estimate {
-  crossings = count_crossings(layout, page, words)
-
-  // Either way, the page's number goes to its server, and its links to other servers are sent.
-  either_way = number_bytes * (1 + crossings.to_others)
+fn estimate_page(layout: Layout, cache: Cache, page: Size) -> Estimate {
+  crossings = count_crossings(layout, cache, page)
+  either_way = number_bytes * (1 + crossings.to_others)  // The 1 is for the page's own number.
   Estimate {
     trace_here: either_way + number_bytes * (crossings.entries + crossings.to_home),
-    send_back: either_way + change_bytes(changes),
+    send_back: either_way + change_bytes(cache.changes(page)),
   }
 }
 
 // The distinct links that cross a page's edge.
 data Crossings {
   entries: Int,  // A guess at those that come in.
-  to_home: Int,  // To other pages on the same server.
+  to_home: Int,  // To unmodified pages on the same server. They're free if the page goes back.
+
+  // Those to other servers are sent either way. Those to modified pages are counted both ways too,
+  // since it isn't settled yet where their targets will be traced.
   to_others: Int,
 }
 
-fn count_crossings(layout: Layout, page: Size, words: [u64]) -> Crossings {
+fn count_crossings(layout: Layout, cache: Cache, page: Size) -> Crossings {
   start = layout.page_start(page)
+  words = cache.page(page)
   cells = cell.starts(layout, words)
   var targets = List<Int>()
   for at in cells {
@@ -75,15 +77,19 @@ fn count_crossings(layout: Layout, page: Size, words: [u64]) -> Crossings {
   targets.sort()
   targets.dedup()
 
-  inside = targets.count(to => layout.page_of(to) == page)
-  to_others = targets.count(to => layout.home(to) != layout.home(start))
-
-  // A cell that nothing on its page links to can only be reached from outside, and so is a cycle.
-  Crossings {
-    entries: max(cells.size - inside, 1),
-    to_home: targets.size - inside - to_others,
-    to_others,
+  var inside = 0, to_home = 0, to_others = 0
+  for to in targets {
+    if layout.page_of(to) == page {
+      inside += 1
+    } else if layout.home(to) == layout.home(start) and not cache.is_modified(layout.page_of(to)) {
+      to_home += 1
+    } else {
+      to_others += 1
+    }
   }
+
+  // A cell that nothing on its page links to can only be reached from outside, and so can a cycle.
+  Crossings { entries: max(cells.size - inside, 1), to_home, to_others }
 }
 
 fn change_bytes(changes: [Change]) -> Int {

@@ -33,12 +33,12 @@ test "an estimate, worked by hand" {
   heap.set_link(first, 0, second)
   heap.set_link(first, 1, same_server)
   heap.set_link(first, 2, same_server)
-  heap.memory.cache.mark_clean(0)
+  for page in 0..3 { heap.memory.cache.mark_clean(page) }
   heap.set_link(first, 3, other_server)
   heap.set_link(second, 0, same_server)
 
   cache = heap.memory.cache
-  expect count_crossings(two_servers, 0, cache.page(0))
+  expect count_crossings(two_servers, cache, 0)
     == Crossings { entries: 2, to_home: 1, to_others: 1 }
 
   // The two changes take 19 bits each, and 1 and 2 bits for their positions.
@@ -50,5 +50,13 @@ test "a cycle within a page still has to be entered" {
   var heap = ObjectHeap.new(two_servers, 8)
   object = heap.allocate(1, 0)
   heap.set_link(object, 0, object)
-  expect count_crossings(two_servers, 0, heap.memory.cache.page(0)).entries == 1
+  expect count_crossings(two_servers, heap.memory.cache, 0).entries == 1
+}
+
+test "a link to another modified page favors neither method" {
+  var heap = ObjectHeap.new(two_servers, 8)
+  object = heap.allocate(1, 0)
+  heap.set_link(object, 0, heap.allocate(511, 0))
+  expect count_crossings(two_servers, heap.memory.cache, 0)
+    == Crossings { entries: 1, to_home: 0, to_others: 1 }
 }

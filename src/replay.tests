@@ -1,3 +1,6 @@
+import ./historian
+import ./plan { Method }
+
 // Pages have eight words, and go to two servers in turn.
 fn small_replay(cache_pages: Capacity) -> Replay {
   Replay.new(Layout { servers: 2, page_shift: 3, stripe_shift: 3 }, cache_pages, Settings {})
@@ -104,4 +107,31 @@ test "a workload agrees with a plain graph" (moves: List<Move>, cache_pages: Sma
 
     expect replay.names() == model.slots.map((name, _) => "{name.name}")
   }
+}
+
+// Returns the bytes that a pause would send now, if every modified page took the given method.
+fn Replay.bytes_if_all(self, method: Method) -> Int {
+  var memory = copy @heap.memory
+  decisions = plan.decide(memory.layout, memory.cache).map(each => Decision { ..each, method })
+  marking.mark(edit memory, @roots.keys(), decisions, @settings).network.traffic.bytes()
+}
+
+test "on a historian, choosing for each page beats either method alone" {
+  set_time_limit(120s)
+  shape = Layout { servers: each(1, 4), page_shift: 9, stripe_shift: 11 }
+  var replay = Replay.new(shape, 128, Settings {})
+  historian.generate(
+    500,
+    72,
+    0,
+    lines => for line in lines.lines() {
+      step = workload.parse(line) else panic("the historian prints no blank lines")
+      if step is :pause {
+        best_alone = min(replay.bytes_if_all(:trace_here), replay.bytes_if_all(:send_back))
+        expect replay.pause().traffic.bytes() < best_alone
+      } else {
+        _ = replay.apply(step)
+      }
+    },
+  )
 }
