@@ -48,4 +48,8 @@ pub fn Layout.address_of(self, server: Size, offset: Size) -> Address {
   (stripe << @stripe_shift) + @within_stripe(offset)
 }
 
+pub proof fn a_link_arrives_unchanged(layout: Layout, address: Address) {
+  claim layout.address_of(layout.home(address), layout.offset_at_home(address)) == address
+}
+
 fn Layout.within_stripe(self, word: Size) -> Size { word & ((1 << @stripe_shift) - 1) }
