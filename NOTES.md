@@ -15,3 +15,18 @@
 5. Few bytes are sent: no machine sends the same link twice in a pause, and the report counts
    every byte that the machines exchanged.
 6. Paging never loses a write.
+
+## Other rules that a user would notice
+- A workload whose last step isn't `pause` is also paused at its end.
+- The first mistake in a workload stops the run. Earlier reports have been printed by then.
+- A name is any word without `#`. It can be used again once its object has been collected.
+- Rooting a root, or unrooting an object that isn't one, does nothing.
+- Addresses cover 32 GiB, and an object that doesn't fit in what's left is refused.
+- If the two estimates are equal, the page is sent back.
+- A page that's sent back is clean afterward. One that's traced here stays modified.
+- A page that's cached but not modified is traced by its server.
+- Only a pause's traffic is counted, and not the paging between pauses.
+- Marks stay on the machine that made them, so listing the survivors costs no traffic.
+- Fetching everything leaves out pages on which an earlier pause left no object.
+- A server that holds no page yet takes no part in a pause.
+- The same workload and options always give the same report.
