@@ -1,3 +1,5 @@
+import ./marking
+import ./network { Settings }
 import ./objects { ObjectHeap }
 
 // Pages have 512 words, and pages 0 and 1 are on the first of two servers.
@@ -59,4 +61,56 @@ test "a link to another modified page favors neither method" {
   heap.set_link(object, 0, heap.allocate(511, 0))
   expect count_crossings(two_servers, heap.memory.cache, 0)
     == Crossings { entries: 1, to_home: 0, to_others: 1 }
+}
+
+// Evicts every page, by making an object that's twice as large as the cache, and then reading it.
+fn ObjectHeap.write_everything_back(edit self) {
+  large = @allocate(200 * 511, 0)
+  @read(large)
+}
+
+// Returns the bytes of a pause's messages, without their headers and credit.
+fn body_bytes(take heap: ObjectHeap, root: Int, method: Method) -> Int {
+  decisions = decide(heap.memory.layout, heap.memory.cache).map(each => Decision { ..each, method })
+  marking.mark(edit heap.memory, [root], decisions, Settings {}).network.traffic.body_bytes
+}
+
+// Returns a page's estimate, and the bytes that it really adds to a pause by being modified. The
+// root is on the same server, and links to `entries` objects on the page. The page has `exits`
+// links to other pages there, and `written` words of new data.
+fn estimated_and_real(entries: Size, exits: Size, written: Size) -> (Estimate, Estimate) {
+  var heap = ObjectHeap.new(Layout { ..two_servers, stripe_shift: 20 }, 100)
+  first = heap.allocate(exits, 8 * written)
+  entered = [first] + List.filled_by(entries - 1, _ => heap.allocate(0, 0))
+  root = heap.allocate(511, 0)
+  for slot, object in entered { heap.set_link(root, slot, object) }
+  for slot in 0..exits { heap.set_link(first, slot, heap.allocate(511, 0)) }
+  heap.write_everything_back()
+  if_clean = body_bytes(heap, root.address, :send_back)
+
+  heap.write(first, 0, 8 * written)
+  [decision] = decide(heap.memory.layout, heap.memory.cache) else panic("one page is modified")
+  real = Estimate {
+    trace_here: body_bytes(heap, root.address, :trace_here) - if_clean,
+    send_back: body_bytes(heap, root.address, :send_back) - if_clean,
+  }
+
+  (decision.estimate, real)
+}
+
+test "sending a page back costs what was estimated, to within two bytes" {
+  (estimated, real) = estimated_and_real(each(1, 60), each(0, 60), each(1, 2, 30, 300))
+  expect (real.send_back - estimated.send_back).abs() <= 2
+}
+
+test "tracing here costs from half of the estimate to all of it, if links are a page apart" {
+  (estimated, real) = estimated_and_real(1, each(0, 1, 3, 10, 60), each(1, 300))
+  expect estimated.trace_here / 2 <= real.trace_here <= estimated.trace_here
+}
+
+// The estimate charges two bytes for every link, but a run of neighbors takes a bit for each.
+test "tracing here costs much less than the estimate, if links are close together" {
+  (estimated, real) = estimated_and_real(60, 0, 1)
+  expect estimated == Estimate { trace_here: 122, send_back: 11 }
+  expect real == Estimate { trace_here: 10, send_back: 9 }
 }

@@ -109,29 +109,60 @@ test "a workload agrees with a plain graph" (moves: List<Move>, cache_pages: Sma
   }
 }
 
-// Returns the bytes that a pause would send now, if every modified page took the given method.
-fn Replay.bytes_if_all(self, method: Method) -> Int {
+// Returns what a pause would send now, if it followed these decisions.
+fn Replay.traffic_with(self, decisions: [Decision]) -> Traffic {
   var memory = copy @heap.memory
-  decisions = plan.decide(memory.layout, memory.cache).map(each => Decision { ..each, method })
-  marking.mark(edit memory, @roots.keys(), decisions, @settings).network.traffic.bytes()
+  marking.mark(edit memory, @roots.keys(), decisions, @settings).network.traffic
+}
+
+fn Replay.plan(self) -> List<Decision> { plan.decide(@heap.memory.layout, @heap.memory.cache) }
+
+fn Replay.bytes_if_all(self, method: Method) -> Int {
+  @traffic_with(@plan().map(each => Decision { ..each, method })).bytes()
+}
+
+// Plays three days of a historian. At each pause, `pause` has to take that step.
+fn Replay.play_historian<E>(edit self, tags: Size, pause: fn(edit Replay) fails E) {
+  historian.generate(
+    tags,
+    72,
+    0,
+    lines => for line in lines.lines() {
+      step = workload.parse(line) else panic("the historian prints no blank lines")
+      if step is :pause { pause(edit self) } else { _ = @apply(step) }
+    },
+  )
 }
 
 test "on a historian, choosing for each page beats either method alone" {
   set_time_limit(120s)
   shape = Layout { servers: each(1, 4), page_shift: 9, stripe_shift: 11 }
-  var replay = Replay.new(shape, 128, Settings {})
-  historian.generate(
-    500,
-    72,
-    0,
-    lines => for line in lines.lines() {
-      step = workload.parse(line) else panic("the historian prints no blank lines")
-      if step is :pause {
-        best_alone = min(replay.bytes_if_all(:trace_here), replay.bytes_if_all(:send_back))
-        expect replay.pause().traffic.bytes() < best_alone
-      } else {
-        _ = replay.apply(step)
-      }
-    },
-  )
+  var played = Replay.new(shape, 128, Settings {})
+  played.play_historian(500, (edit replay) => {
+    best_alone = min(replay.bytes_if_all(:trace_here), replay.bytes_if_all(:send_back))
+    expect replay.pause().traffic.bytes() < best_alone
+  })
+}
+
+// This leaves out headers and credit, as the estimates do.
+test "on a historian, each page's estimates foretell what the other method would cost" {
+  set_time_limit(120s)
+  shape = Layout { servers: each(1, 4), page_shift: 9, stripe_shift: 11 }
+  var played = Replay.new(shape, 48, Settings {})
+  played.play_historian(200, (edit replay) => {
+    decisions = replay.plan()
+    chosen_bytes = replay.traffic_with(decisions).body_bytes
+    for at, decision in decisions {
+      var switched = copy decisions
+      switched[at].method = if decision.method is :send_back { :trace_here } else { :send_back }
+      saved = replay.traffic_with(switched).body_bytes - chosen_bytes
+      foretold = (decision.estimate.trace_here - decision.estimate.send_back).abs()
+      expect (saved - foretold).abs() <= shape.page_bytes() / 10
+
+      // Where the choice is the wrong one, little is lost.
+      expect saved >= -20
+    }
+
+    _ = replay.pause()
+  })
 }
