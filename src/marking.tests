@@ -1,5 +1,5 @@
 import random
-import ./network { Machine }
+import ./network { Envelope, Machine }
 import ./objects { Object, ObjectHeap }
 
 // A heap, beside a plain graph of the same objects that knows nothing of pages or machines.
@@ -120,25 +120,60 @@ test "the survivors are those of an ordinary trace, pause after pause" (seed: In
   }
 }
 
+// Runs a pause round by round, and also returns every message that arrived.
+fn World.watch_pause(edit self, settings: Settings) -> (Marking, List<Envelope>) {
+  roots = List.filled_by(3, _ => @pick()).map(root => @objects[root].address)
+  decisions = @any_decisions()
+  var marking = start(edit @heap.memory, roots, decisions, settings), arrived = List<Envelope>()
+  while not marking.network.is_repaid() {
+    arrived.extend(marking.network.in_transit.filter(each => each.due == marking.network.round + 1))
+    marking.run_round(edit @heap.memory)
+  }
+
+  (marking, arrived)
+}
+
 test "the traffic that's counted is the traffic that arrived" (seed: Int) {
   var world = World.new(seed)
   world.mutate()
-  roots = List.filled_by(3, _ => world.pick()).map(root => world.objects[root].address)
-  decisions = world.any_decisions()
   settings = world.any_settings()
-  var marking = start(edit world.heap.memory, roots, decisions, settings)
-  var bodies = List<List<u8>>()
-  while not marking.network.is_repaid() {
-    for envelope in marking.network.in_transit {
-      if envelope.due == marking.network.round + 1 { bodies.push(envelope.body) }
-    }
+  (marking, arrived) = world.watch_pause(settings)
+  expect marking.network.traffic.messages == arrived.size
+  expect marking.network.traffic.body_bytes == arrived.sum(each => each.body.size)
+  expect marking.links_sent == arrived.sum(each => message.decode(each.body).links.size)
 
-    marking.run_round(edit world.heap.memory)
+  // A loan of 2^24 takes four bytes, and no message here needs a second packet.
+  credit_bytes = arrived.sum(each => 1 + [7, 14, 21].count(bits => each.credit >= 1 << bits))
+  expect marking.network.traffic.overhead_bytes == credit_bytes + 64 * arrived.size
+}
+
+// Returns the addresses that a message's links stand for.
+fn targets(shape: Layout, envelope: Envelope) -> List<Int> {
+  message.decode(envelope.body).links.map(link => match envelope.to {
+    :main_computer => Int(link)
+    :server(number) => shape.address_of(number, link)
+  })
+}
+
+test "no machine sends a link twice in a pause, even when it's short of credit" {
+  loan = each(1, 2, 3, 1 << 24)
+  var detours = 0
+  for seed in 0..200 {
+    var world = World.new(seed)
+    for _ in 0..3 { world.mutate() }
+    (marking, arrived) = world.watch_pause(Settings { max_delay: 1 + seed % 5, seed, loan })
+    var sent = Set<(Machine, Int)>()
+    for envelope in arrived {
+      for address in targets(marking.layout, envelope) {
+        expect sent.add((envelope.from, address))
+        is_from_home = envelope.from == :server(marking.layout.home(address))
+        if envelope.to is :main_computer and not is_from_home { detours += 1 }
+      }
+    }
   }
 
-  expect marking.network.traffic.messages == bodies.size
-  expect marking.network.traffic.body_bytes == bodies.sum(body => body.size)
-  expect marking.links_sent == bodies.sum(body => message.decode(body).links.size)
+  // Only a server that's short of credit sends another's link by way of the main computer.
+  expect (detours > 0) == (loan <= 3)
 }
 
 test "a list that changes server at every link costs one message for each" {

@@ -21,7 +21,7 @@ pub data Settings {
   loan: Credit = 1 << 24,
 }
 
-pub data Envelope { to: Machine, credit: Credit, due: Int, body: List<u8> }
+pub data Envelope { from: Machine, to: Machine, credit: Credit, due: Int, body: List<u8> }
 
 pub data Traffic { messages: Int = 0, body_bytes: Int = 0, overhead_bytes: Int = 0 }
 
@@ -62,7 +62,7 @@ pub fn Network.is_repaid(self) -> Bool {
 }
 
 pub fn Network.send_from_main(edit self, server: Size, take body: List<u8>) {
-  envelope = @seal(:server(server), @settings.loan, body)
+  envelope = @seal(:main_computer, :server(server), @settings.loan, body)
   @owed += envelope.credit
   @in_transit.push(envelope)
 }
@@ -76,14 +76,20 @@ pub fn Network.send_from_server(
 ) {
   require credit <= @purses[server]
 
-  envelope = @seal(to, credit, body)
+  envelope = @seal(:server(server), to, credit, body)
   @purses[server] -= envelope.credit
   @in_transit.push(envelope)
 }
 
-fn Network.seal(edit self, to: Machine, credit: Credit, take body: List<u8>) -> Envelope {
+fn Network.seal(
+  edit self,
+  from: Machine,
+  to: Machine,
+  credit: Credit,
+  take body: List<u8>,
+) -> Envelope {
   due = @round + @delays.between(1, @settings.max_delay)
-  envelope = Envelope { to, credit, due, body }
+  envelope = Envelope { from, to, credit, due, body }
   @traffic.count(envelope)
   envelope
 }
