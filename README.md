@@ -46,10 +46,28 @@ A workload has one step on each line, and `#` starts a comment. Slots and offset
    same machine.
 4. Every message carries credit that the main computer lent. Marking ends when it's all repaid.
 
+## What it sends
 In the report, `overhead` is the credit, and a 64-byte header for each packet of up to 4,096 bytes.
 It dominates when links cross one at a time, as in a scattered list, and marking can then cost more
-than fetching. The estimates can't foresee that, so the method that's chosen isn't always the one
-that would have been cheaper.
+than fetching.
+
+The share that marking sends depends on how many links cross between servers, and so on how the
+objects happen to fall on the stripes. It varies a lot from one historian to the next, and nothing
+bounds it. These are its three pauses, with the other options left alone:
+
+| `--tags` | `--servers` | Pause 1 | Pause 2 | Pause 3 |
+|-:|-:|-:|-:|-:|
+| 2000 | 4 | 0.11% | 0.09% | 0.07% |
+| 2000 | 1 | 0.04% | 0.02% | 0.02% |
+| 2000 | 16 | 0.83% | 0.88% | 0.64% |
+| 2000 | 64 | 1.55% | 1.74% | 1.26% |
+| 2000 | 1000 | 2.17% | 3.41% | 2.46% |
+| 1500 | 4 | 0.55% | 0.58% | 0.45% |
+| 200 | 4 | 0.81% | 1.08% | 0.63% |
+| 100 | 4 | nothing to fetch | 0.71% | 0.71% |
+
+The estimates leave out the overhead, and charge two bytes for a link that may take as little as a
+bit. So the method that's chosen isn't always the one that would have been cheaper.
 
 The simulator holds the whole heap in memory. A historian with 100,000 tags (25 million steps and a
 1.9 GB heap) took 14 seconds and 2.8 GB, and marking sent under 0.5% of what fetching would.
@@ -67,7 +85,9 @@ The simulator holds the whole heap in memory. A historian with 100,000 tags (25 
   tried on random heaps with poisoned stale pages, reordered messages and scarce credit, and on a
   historian with 1.5 million objects.
 - Paging loses no write, messages read back as they were written, and all their bytes are counted.
-- A machine passes each link on once. On a historian, marking sends under 1% of what fetching
-  would, and less than either method would alone.
+- No machine sends a link twice in a pause, even when it's short of credit.
+- The table above. On a historian with 500 tags, on one server and on four, choosing for each page
+  sends less than either method would alone.
+- The estimates, against the bytes that a page really adds to a pause's messages.
 
 Indexes and arithmetic that aren't proved safe are checked at run time.
