@@ -1,6 +1,7 @@
 // What the machines say to each other during a pause, and how it's written as bytes.
 import cursor
-import cursor/low_bits { Writer }
+import cursor/low_bits { Writer, number_at }
+import ./spec/codes { Numbers }
 import ./wire
 
 // The first thing that the main computer tells each server. A server scans nothing until it has
@@ -17,27 +18,67 @@ pub data Briefing {
 // server, since those are closer together, and addresses if it's the main computer.
 pub data Message { briefing: Briefing? = none, links: List<u32> = [] }
 
+// What a message says. The three lists of a briefing are empty if there's none.
+pub spec data Meaning {
+  has_briefing: Bool,
+  stale_pages: List<Int>,
+  offsets: List<Int>,
+  words: List<Int>,
+  links: List<Int>,
+}
+
+pub spec fn Message.meaning(self) -> Meaning {
+  briefing = @briefing else Briefing {}
+  Meaning {
+    has_briefing: @briefing is not none,
+    stale_pages: briefing.stale_pages,
+    offsets: briefing.offsets,
+    words: briefing.words,
+    links: @links,
+  }
+}
+
+// What these bytes say. `encode` and `decode` both agree with it, so nothing changes on the way.
+pub spec fn meaning(bytes: [u8]) -> Meaning {
+  opaque
+  has_briefing = number_at(bytes, 0, 1) == 1
+  left_out = Numbers { values: [], end: 1 }
+  stale_pages = if has_briefing { codes.set(bytes, 1) } else { left_out }
+  offsets = if has_briefing { codes.set(bytes, stale_pages.end) } else { left_out }
+  words = codes.words(bytes, offsets.end, offsets.values.size)
+  Meaning {
+    has_briefing,
+    stale_pages: stale_pages.values,
+    offsets: offsets.values,
+    words: words.values,
+    links: codes.set(bytes, words.end).values,
+  }
+}
+
 pub fn Message.encode(self) -> List<u8> {
+  claim if @meaning().offsets.size == @meaning().words.size { meaning(result) == @meaning() }
+
   var out = Writer.new()
-  out.put(Int(@briefing is not none), 1)
+  wire.put_bits(edit out, Int(@briefing is not none), 1)
   if @briefing is some(briefing) {
     wire.put_set(edit out, briefing.stale_pages)
     wire.put_set(edit out, briefing.offsets)
-    for word in briefing.words { wire.put_word(edit out, word) }
+    wire.put_words(edit out, briefing.words)
   }
 
   wire.put_set(edit out, @links)
-  out.finish()
+  wire.finish(out)
 }
 
 pub fn decode(bytes: [u8]) -> Message fails cursor.Error {
+  claim if succeeds { result.meaning() == meaning(bytes) }
+
   var input = low_bits.reader(bytes), message = Message {}
   if input.unsigned(1) == 1 {
-    var briefing = Briefing {}
-    briefing.stale_pages = wire.read_set(edit input)
-    briefing.offsets = wire.read_set(edit input)
-    for _ in briefing.offsets { briefing.words.push(wire.read_word(edit input)) }
-    message.briefing = briefing
+    stale_pages = wire.read_set(edit input)
+    offsets = wire.read_set(edit input)
+    words = wire.read_words(edit input, offsets.size)
+    message.briefing = Briefing { stale_pages, offsets, words }
   }
 
   message.links = wire.read_set(edit input)

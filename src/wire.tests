@@ -35,7 +35,7 @@ test "no other order makes a set shorter" (numbers: Set<u32>) {
   members = numbers.keys().sorted()
   bits_by_order = List.filled_by(32, order => {
     var out = Writer.new()
-    each_gap(members, gap => put_number(edit out, gap, order))
+    put_members(edit out, members, order)
     bits_written(out)
   })
 
