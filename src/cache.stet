@@ -8,7 +8,7 @@ pub data Change { address: Address, word: u64 }
 type Frame { page: Size, was_used: Bool = true, is_modified: Bool = false }
 
 pub type Cache {
-  layout: Layout,
+  pub readonly layout: Layout,
   capacity: Capacity,
   frames: List<Frame> = [],
   frame_of_page: List<u32?> = [],
@@ -17,6 +17,47 @@ pub type Cache {
   // The frames' contents, one after another. An offset is a position in these two lists.
   pub readonly words: List<u64> = [],
   is_changed: List<Bool> = [],
+}
+  claim @words.size == @frames.size * @layout.page_words(), @is_changed.size == @words.size
+
+  // Pages and frames are paired off.
+  claim every page, found in @frame_of_page {
+    if found is some(frame) { frame < @frames.size and @frames[frame].page == page }
+  }
+
+  claim every at, frame in @frames {
+    frame.page < @frame_of_page.size and @frame_of_page[frame.page] is some(found) and found == at
+  }
+
+  // A changed word is always on a modified page.
+  claim every offset, is_changed in @is_changed {
+    if is_changed {
+      @frames.get(@layout.page_of(offset)) is some(frame) and frame.is_modified
+    }
+  }
+
+// The main computer's copy of a word, if it has one.
+pub spec fn Cache.word(self, address: Address) -> u64? { @words.get(try @offset_of(address)) }
+
+// Whether that copy may differ from its server's.
+pub spec fn Cache.has_changed(self, address: Address) -> Bool {
+  @offset_of(address) is some(offset) and @is_changed.get(offset) == true
+}
+
+pub spec fn Cache.has_same_words(self, other: Cache) -> Bool {
+  @layout == other.layout and @words == other.words and @frame_of_page == other.frame_of_page
+}
+
+pub spec fn Cache.has_same_changes(self, other: Cache) -> Bool {
+  @has_same_words(other) and @is_changed == other.is_changed
+}
+
+pub proof fn a_change_modifies_its_page(cache: Cache, address: Address) {
+  claim if cache.has_changed(address) { cache.is_modified(cache.layout.page_of(address)) }
+}
+
+pub proof fn no_two_words_share_an_offset(cache: Cache, a: Address, b: Address) {
+  claim if cache.offset_of(a) is some(offset) and cache.offset_of(b) == offset { a == b }
 }
 
 pub fn Cache.new(layout: Layout, capacity: Capacity) -> Cache { Cache { layout, capacity } }
@@ -31,6 +72,8 @@ pub fn Cache.is_modified(self, page: Size) -> Bool {
 
 // Returns none if the address's page isn't here.
 pub fn Cache.offset_of(self, address: Address) -> Size? {
+  claim if result is some(offset) { offset < @words.size }
+
   frame = try @frame_of(@layout.page_of(address))
   @layout.page_start(frame) + @layout.within_page(address)
 }
@@ -40,14 +83,33 @@ fn Cache.start_of(self, page: Size) -> Size {
 }
 
 pub fn Cache.page(self, page: Size) -> [u64] {
+  claim result.size == @layout.page_words()
+  claim every address: Address {
+    if @layout.page_of(address) == page { @word(address) == result[@layout.within_page(address)] }
+  }
+
   start = @start_of(page)
   @words[start..start + @layout.page_words()]
 }
 
-pub fn Cache.note_use(edit self, offset: Size) { @frames[@layout.page_of(offset)].was_used = true }
+pub fn Cache.note_use(edit self, offset: Size) {
+  claim @has_same_changes(old self)
+
+  @frames[@layout.page_of(offset)].was_used = true
+}
 
 // Storing the value that's already there changes nothing, and so costs no traffic later.
 pub fn Cache.store(edit self, offset: Size, word: u64) {
+  claim @layout == old @layout
+  claim every address: Address {
+    if (old self).offset_of(address) == offset and (old self).word(address) != word {
+      @word(address) == word and @has_changed(address)
+    } else {
+      @word(address) == (old self).word(address)
+        and @has_changed(address) == (old self).has_changed(address)
+    }
+  }
+
   if @words[offset] == word { return }
   @words[offset] = word
   @is_changed[offset] = true
@@ -74,6 +136,15 @@ pub fn Cache.changes(self, page: Size) -> List<Change> {
 
 // Call this once the page's changes have gone to its server.
 pub fn Cache.mark_clean(edit self, page: Size) {
+  claim @has_same_words(old self)
+  claim every other: Size {
+    @is_modified(other) == (other != page and (old self).is_modified(other))
+  }
+
+  claim every address: Address {
+    @has_changed(address) == (@layout.page_of(address) != page and (old self).has_changed(address))
+  }
+
   start = @start_of(page)
   @is_changed[start..start + @layout.page_words()].fill(false)
   @frames[@layout.page_of(start)].is_modified = false
@@ -81,6 +152,8 @@ pub fn Cache.mark_clean(edit self, page: Size) {
 
 // Returns the page that the next `admit` will replace, or none if there's still room.
 pub fn Cache.choose_victim(edit self) -> Size? {
+  claim @has_same_changes(old self)
+
   if @frames.size < @capacity { return none }
   while @frames[@hand].was_used {
     @frames[@hand].was_used = false
@@ -92,6 +165,18 @@ pub fn Cache.choose_victim(edit self) -> Size? {
 
 pub fn Cache.admit(edit self, page: Size, contents: [u64]) {
   require not @has(page), contents.size == @layout.page_words()
+  claim @layout == old @layout
+  claim every address: Address { @has_changed(address) == (old self).has_changed(address) }
+
+  // Only a page with no changes may be dropped.
+  claim every address: Address {
+    if @layout.page_of(address) == page {
+      @word(address) == contents[@layout.within_page(address)]
+    } else {
+      @word(address) == (old self).word(address)
+        or (@word(address) is none and not @has_changed(address))
+    }
+  }
 
   @frame_of_page.grow_to(page + 1, none)
   if @frames.size < @capacity {

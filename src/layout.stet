@@ -3,6 +3,7 @@
 // The heap is an array of 64-bit words. Runs of pages, called stripes, go to the servers in turn.
 // Each server keeps its stripes side by side, so a word has an address in the heap, and a smaller
 // offset in the memory of its home server.
+part proofs/layout
 
 pub const word_bytes = 8
 pub const max_heap_words = 1 << 32

@@ -11,12 +11,42 @@ pub type Memory {
   pub servers: List<List<u64>> = [],
 }
 
+// A server's copy of a word. Words that it doesn't have yet will start as zeros.
+pub spec fn Memory.word_at_home(self, address: Address) -> u64 {
+  words = @servers.get(@layout.home(address)) else return 0
+  words.get(@layout.offset_at_home(address)) else 0
+}
+
+// The newest data.
+pub spec fn Memory.word(self, address: Address) -> u64 {
+  @cache.word(address) else @word_at_home(address)
+}
+
+// Whether the cache knows of every word that's out of date on a server. That's so between pauses.
+pub spec fn Memory.is_coherent(self) -> Bool {
+  @cache.layout == @layout and every address: Address {
+    @cache.has_changed(address) or @word_at_home(address) == @word(address)
+  }
+}
+
+pub spec fn Memory.loses_nothing(self, before: Memory) -> Bool {
+  if before.is_coherent() {
+    @is_coherent()
+      and @layout == before.layout
+      and every address: Address { @word(address) == before.word(address) }
+  }
+}
+
 pub fn Memory.new(layout: Layout, cache_pages: Capacity) -> Memory {
+  claim result.is_coherent()
+
   Memory { layout, cache: Cache.new(layout, cache_pages) }
 }
 
 // Adds a page of zeros to the end of the heap. A server joins when it gets its first page.
 pub fn Memory.add_page(edit self) {
+  claim @loses_nothing(old self)
+
   home = @layout.home(@layout.page_start(@page_count))
   if home == @servers.size { @servers.push([]) }
   @servers[home].grow_by(@layout.page_words(), 0)
@@ -24,17 +54,37 @@ pub fn Memory.add_page(edit self) {
 }
 
 pub fn Memory.load(edit self, address: Address) -> u64 {
+  claim @loses_nothing(old self)
+  claim if (old self).is_coherent() { result == (old self).word(address) }
+
   offset = @bring_in(address)
   @cache.words[offset]
 }
 
 pub fn Memory.store(edit self, address: Address, word: u64) {
+  claim if (old self).is_coherent() {
+    @is_coherent() and every each: Address {
+      @word(each) == if each == address { word } else { (old self).word(each) }
+    }
+  }
+
   offset = @bring_in(address)
+  spec fetched = self
+  prove every each: Address {
+    if @cache.offset_of(each) == offset { each == address }
+  } by {
+    cache.no_two_words_share_an_offset(@cache, each, address)
+  }
+
   @cache.store(offset, word)
+  prove every each: Address { @word_at_home(each) == fetched.word_at_home(each) }
 }
 
 // Returns the address's offset in the cache, after fetching its page if that's needed.
 fn Memory.bring_in(edit self, address: Address) -> Size {
+  claim @loses_nothing(old self)
+  claim @cache.offset_of(address) == result
+
   if @cache.offset_of(address) is some(offset) {
     @cache.note_use(offset)
     return offset
@@ -48,6 +98,8 @@ fn Memory.bring_in(edit self, address: Address) -> Size {
 }
 
 fn Memory.write_back(edit self, page: Size) {
+  claim @loses_nothing(old self)
+
   (home, start) = @place_at_home(page)
   @servers[home][start..start + @layout.page_words()].copy_from(@cache.page(page))
   @cache.mark_clean(page)
@@ -55,6 +107,15 @@ fn Memory.write_back(edit self, page: Size) {
 
 // Returns the page's server, and the offset at which the page starts there.
 fn Memory.place_at_home(self, page: Size) -> (Size, Size) {
+  claim every address: Address {
+    distance = @layout.offset_at_home(address) - result.1
+    is_there = @layout.home(address) == result.0 and 0 <= distance < @layout.page_words()
+    is_there == (@layout.page_of(address) == page)
+      and (not is_there or distance == @layout.within_page(address))
+  } by {
+    layout.a_page_has_its_place_to_itself(@layout, @layout.page_start(page), address)
+  }
+
   address = @layout.page_start(page)
   (@layout.home(address), @layout.offset_at_home(address))
 }

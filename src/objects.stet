@@ -24,6 +24,8 @@ pub type ObjectHeap {
 }
 
 pub fn ObjectHeap.new(layout: Layout, cache_pages: Capacity) -> ObjectHeap {
+  claim result.memory.is_coherent()
+
   ObjectHeap { memory: Memory.new(layout, cache_pages) }
 }
 
@@ -45,6 +47,8 @@ pub fn Object.page_count(self, layout: Layout) -> Size {
 
 // The new object's slots are empty, and all of its data is written.
 pub fn ObjectHeap.allocate(edit self, links: Size, data_bytes: Size) -> Object {
+  claim if (old @memory).is_coherent() { @memory.is_coherent() }
+
   layout = @memory.layout
   shape = Object { address: 0, links, data_bytes }
   if shape.fields() >= max_heap_words { fail Refusal.heap_is_full }
@@ -75,12 +79,16 @@ pub fn ObjectHeap.allocate(edit self, links: Size, data_bytes: Size) -> Object {
 }
 
 pub fn ObjectHeap.set_link(edit self, object: Object, slot: Size, target: Object?) {
+  claim if (old @memory).is_coherent() { @memory.is_coherent() }
+
   if slot >= object.links { fail Refusal.no_such_slot }
   @memory.store(object.field_address(@memory.layout, slot), cell.link_to(target?.address))
 }
 
 // Gives a new value to each word that holds one of these bytes of the object's data.
 pub fn ObjectHeap.write(edit self, object: Object, offset: Size, bytes: Size) {
+  claim if (old @memory).is_coherent() { @memory.is_coherent() }
+
   if offset + bytes > object.data_bytes { fail Refusal.outside_data }
   if bytes == 0 { return }
   for word in offset / word_bytes..(offset + bytes).ceil_div(word_bytes) {
@@ -91,6 +99,8 @@ pub fn ObjectHeap.write(edit self, object: Object, offset: Size, bytes: Size) {
 
 // Brings each of the object's pages into the cache.
 pub fn ObjectHeap.read(edit self, object: Object) {
+  claim if (old @memory).is_coherent() { @memory.is_coherent() }
+
   for index in 0..object.page_count(@memory.layout) {
     _ = @memory.load(object.address + @memory.layout.page_start(index))
   }
