@@ -19,6 +19,8 @@ pub fn Header.pack(self, layout: Layout) -> u64 {
 }
 
 pub fn unpack(layout: Layout, word: u64) -> Header {
+  claim result.links == Int(word) / 2 % layout.page_words(), result.continues == (word % 2 == 1)
+
   sizes = Int(word >> 1)
   Header {
     words: sizes >> layout.page_shift,
@@ -32,12 +34,33 @@ pub fn link_to(target: Address?) -> u64 {
   if target is some(address) { u64(address + 1) } else { 0 }
 }
 
-// Calls `visit` with each address that the cell keeps alive. `words` begins with its header.
-pub inline fn each_target(layout: Layout, address: Address, words: [u64], visit: fn(Address)) {
+pub spec fn is_target(layout: Layout, address: Address, words: [u64], to: Int) -> Bool {
+  page_words = layout.page_words()
+  header = Int(words.get(0) else 0)
+  (header % 2 == 1 and to == (address / page_words + 1) * page_words)
+    or any at in 1..1 + header / 2 % page_words { (words.get(at) else 0) == to + 1 }
+}
+
+// Adds each address that the cell keeps alive to `found`. `words` begins with its header.
+pub inline fn push_targets(layout: Layout, address: Address, words: [u64], edit found: List<u32>) {
+  claim words.size > 0
+  claim Int(words[0]) / 2 % layout.page_words() < words.size
+  claim every to: u32 {
+    found.has(to) == ((old found).has(to) or is_target(layout, address, words, to))
+  }
+
   header = unpack(layout, words[0])
-  if header.continues { visit(layout.page_start(layout.page_of(address) + 1)) }
-  for link in words[1..1 + header.links] {
-    if link != 0 { visit(Int(link - 1)) }
+  if header.continues {
+    found.push(u32(layout.page_start(layout.page_of(address) + 1)))
+  }
+
+  spec continued = found
+  for _slot, link in words[1..1 + header.links] {
+    invariant every to: u32 {
+      found.has(to) == (continued.has(to) or any at in 1..1 + _slot { words[at] == to + 1 })
+    }
+
+    if link != 0 { found.push(u32(link - 1)) }
   }
 }
 

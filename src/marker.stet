@@ -2,9 +2,11 @@
 import bitset { BitSet }
 import ./cell
 import ./layout { Address, Layout }
+import ./spec/graph { Graph, Share }
 
 pub type Marker {
   layout: Layout,
+  pub readonly share: ProofOnly<Share>,
   pub readonly marks: BitSet = BitSet.new(),  // The offsets of the cells that were reached.
   to_visit: List<u32> = [],
 
@@ -12,38 +14,158 @@ pub type Marker {
   // cost every machine memory in proportion to the whole heap.
   passed_on: Map<u32, u64> = Map(),
 }
+  claim @layout == @share.graph.layout, @share.is_whole_pages()
+  claim is_on_track(@share, @marks, @to_visit, @passed_on)
 
-pub fn Marker.new(layout: Layout) -> Marker { Marker { layout } }
+pub spec fn Marker.has_marked(self, address: Address) -> Bool { is_marked(@share, @marks, address) }
 
-pub fn Marker.add(edit self, address: Address) { @to_visit.push(u32(address)) }
+pub spec fn Marker.has_passed_on(self, address: Address) -> Bool {
+  has_bit_for(@passed_on, address)
+}
+
+// Whether the address has been marked or passed on, or is waiting for one of those.
+pub spec fn Marker.has_seen(self, address: Address) -> Bool {
+  is_seen(@share, @marks, @to_visit, @passed_on, address)
+}
+
+pub spec fn Marker.is_idle(self) -> Bool { @to_visit.is_empty() }
+
+spec fn is_marked(share: Share, marks: BitSet, address: Address) -> Bool {
+  share.offset_of(address) is some(offset) and marks.has(offset)
+}
+
+spec fn has_bit_for(blocks: Map<u32, u64>, address: Address) -> Bool {
+  opaque
+  has_bit(blocks.get(u32(address) >> 6) else 0, address & 63)
+}
+
+spec fn is_seen(
+  share: Share,
+  marks: BitSet,
+  to_visit: [u32],
+  passed_on: Map<u32, u64>,
+  address: Address,
+) -> Bool {
+  to_visit.has(u32(address)) or is_marked(share, marks, address) or has_bit_for(passed_on, address)
+}
+
+// A marker sees only what the roots reach, passes on only what it mustn't scan, and has seen all
+// the links of each cell that it has marked.
+spec fn is_on_track(
+  share: Share,
+  marks: BitSet,
+  to_visit: [u32],
+  passed_on: Map<u32, u64>,
+) -> Bool {
+  opaque
+  (every address: Address {
+    if is_seen(share, marks, to_visit, passed_on, address) { share.graph.reaches(address) }
+  })
+    and (every address: Address {
+      if has_bit_for(passed_on, address) { share.offset_of(address) is none }
+    })
+    and every from: Address, to: Address {
+      if is_marked(share, marks, from) and share.graph.links(from, to) {
+        is_seen(share, marks, to_visit, passed_on, to)
+      }
+    }
+}
+
+pub fn Marker.new(layout: Layout, share: ProofOnly<Share>) -> Marker {
+  proved require share.graph.layout == layout, share.is_whole_pages()
+  claim result.share == share, result.is_idle()
+  claim every address: Address { not result.has_seen(address) }
+
+  Marker { layout, share }
+}
+
+pub fn Marker.add(edit self, address: Address) {
+  proved require @share.graph.reaches(address)
+  claim @share == old @share
+  claim every each: Address {
+    @has_seen(each) == (each == address or (old self).has_seen(each))
+  }
+
+  claim every each: Address { @has_passed_on(each) == (old self).has_passed_on(each) }
+
+  @to_visit.push(u32(address))
+}
 
 // Marks all that can be reached without leaving this machine, and returns the links that lead off
 // it, apart from any that it has returned before. `locate` gives an address's offset in `words`, or
 // none if this machine mustn't scan it.
 pub inline fn Marker.trace(edit self, words: [u64], locate: fn(Address) -> Size?) -> List<u32> {
+  proved require every address: Address { locate(address) == @share.offset_of(address) }
+  proved require @share.is_up_to_date(words)
+  claim @share == old @share, @is_idle()
+  claim every address: Address {
+    if (old self).has_seen(address) { @has_seen(address) }
+  }
+
+  claim every address: Address {
+    result.count_of(u32(address))
+      == Int(@has_passed_on(address)) - Int((old self).has_passed_on(address))
+  }
+
   var leaving = List<u32>()
-  while @to_visit.pop() is some(address) {
+  loop {
+    invariant @share == old @share, is_on_track(@share, @marks, @to_visit, @passed_on)
+    invariant every each: Address {
+      if (old self).has_seen(each) { @has_seen(each) }
+    }
+
+    invariant every each: Address {
+      leaving.count_of(u32(each)) == Int(@has_passed_on(each)) - Int((old self).has_passed_on(each))
+    }
+
+    address = @to_visit.pop() else return leaving
     if locate(address) is some(offset) {
-      if @marks.add(offset) { @scan(address, words, offset) }
-    } else if @pass_on(address) {
+      proof graph.a_page_is_up_to_date(@share, words, address, offset)
+      if @marks.add(offset) {
+        scan(@layout, address, words, offset, edit @to_visit, proof_only(@share.graph))
+      }
+
+      prove every to: Address {
+        if @share.graph.links(address, to) { @share.graph.reaches(to) }
+      } by {
+        graph.a_link_is_followed(@share.graph, address, to)
+      }
+    } else if pass_on(edit @passed_on, address) {
       leaving.push(address)
     }
   }
-
-  leaving
 }
 
 // This is the only place where marking reads memory, and it reads just the offset's page.
-pub fn Marker.scan(edit self, address: Address, words: [u64], offset: Size) {
-  layout = @layout
+pub fn scan(
+  layout: Layout,
+  address: Address,
+  words: [u64],
+  offset: Size,
+  edit to_visit: List<u32>,
+  newest: ProofOnly<Graph>,
+) {
+  // No machine ever scans an old copy of a page.
+  proved require newest.layout == layout, newest.is_page_at(address, words, offset)
+  claim every to: Address {
+    to_visit.has(u32(to)) == ((old to_visit).has(u32(to)) or newest.links(address, to))
+  }
+
   page_end = layout.page_start(layout.page_of(offset) + 1)
-  cell.each_target(layout, address, words[offset..page_end], target => @add(target))
+  cell.push_targets(layout, address, words[offset..page_end], edit to_visit)
+  prove page_end == offset + layout.page_words() - layout.within_page(offset)
+  proof graph.links_are_targets(newest, address, words[offset..page_end])
 }
 
 // Returns false if the address has been passed on already.
-fn Marker.pass_on(edit self, address: u32) -> Bool {
+fn pass_on(edit passed_on: Map<u32, u64>, address: u32) -> Bool {
+  claim result == not has_bit_for(old passed_on, address)
+  claim every each: Address {
+    has_bit_for(passed_on, each) == (each == address or has_bit_for(old passed_on, each))
+  }
+
   bit = u64(1) << (address & 63)
-  edit block = @passed_on.get_or_insert(address >> 6, 0)
+  edit block = passed_on.get_or_insert(address >> 6, 0)
   is_new = block & bit == 0
   block |= bit
   is_new

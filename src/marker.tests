@@ -20,7 +20,8 @@ test "a marker follows links on its own pages, and passes each of the others on 
   }
 
   words = heap.memory.cache.page(0)
-  var marker = Marker.new(two_pages)
+  var marker =
+    Marker.new(two_pages, proof_only(Share { graph: heap.memory.graph([]), offsets: [] }))
   marker.add(first.address)
   expect marker.trace(words, address => if address < 16 { address } else { none }) == [16]
   expect marker.marks.list() == [first.address, second.address]

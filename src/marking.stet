@@ -8,6 +8,7 @@ import ./network { Network, Settings }
 import ./plan { Decision }
 import ./routing { Batch }
 import ./server { Server }
+import ./spec/pause { Pause, the_main_computer_has_whole_pages }
 
 pub type Marking {
   layout: Layout,
@@ -48,11 +49,15 @@ fn start(
 
   layout = memory.layout
   kept = decisions.filter(decision => decision.method is :trace_here)
+  kept_pages = BitSet.of(kept.map(decision => decision.page))
+  pause: ProofOnly<Pause> =
+    proof_only(Pause { graph: memory.graph(roots), cache: memory.cache, kept_pages })
+  proof the_main_computer_has_whole_pages(pause)
   var marking = Marking {
     layout,
-    kept_pages: BitSet.of(kept.map(decision => decision.page)),
-    main_marker: Marker.new(layout),
-    servers: List.filled_by(memory.servers.size, number => Server.new(layout, number)),
+    kept_pages,
+    main_marker: Marker.new(layout, proof_only(pause.main_share())),
+    servers: List.filled_by(memory.servers.size, number => Server.new(layout, number, pause)),
     network: Network.new(memory.servers.size, settings),
   }
 

@@ -1,6 +1,7 @@
 // The memory of all the machines, and the paging between them while the workload runs.
 import ./cache { Cache, Capacity }
-import ./layout { Address, Layout }
+import ./layout { Address, Layout, max_heap_words }
+import ./spec/graph { Graph }
 
 pub type Memory {
   pub readonly layout: Layout,
@@ -20,6 +21,15 @@ pub spec fn Memory.word_at_home(self, address: Address) -> u64 {
 // The newest data.
 pub spec fn Memory.word(self, address: Address) -> u64 {
   @cache.word(address) else @word_at_home(address)
+}
+
+pub spec fn Memory.graph(self, roots: [Address]) -> Graph {
+  opaque
+
+  claim result.layout == @layout, result.roots == roots
+  claim every address: Address { result.word(address) == @word(address) }
+
+  Graph { layout: @layout, words: range_list(0, max_heap_words).map(at => @word(at)), roots }
 }
 
 // Whether the cache knows of every word that's out of date on a server. That's so between pauses.

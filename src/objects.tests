@@ -3,11 +3,11 @@ fn small_heap() -> ObjectHeap {
   ObjectHeap.new(Layout { servers: 2, page_shift: 2, stripe_shift: 2 }, 100)
 }
 
-fn ObjectHeap.targets(self, address: Address) -> List<Int> {
+fn ObjectHeap.targets(self, address: Address) -> List<u32> {
   layout = @memory.layout
   page = @memory.cache.page(layout.page_of(address))
-  var found = List<Int>()
-  cell.each_target(layout, address, page[layout.within_page(address)..], to => found.push(to))
+  var found = List<u32>()
+  cell.push_targets(layout, address, page[layout.within_page(address)..], edit found)
   found
 }
 

@@ -69,9 +69,9 @@ fn count_crossings(layout: Layout, cache: Cache, page: Size) -> Crossings {
   start = layout.page_start(page)
   words = cache.page(page)
   cells = cell.starts(layout, words)
-  var targets = List<Int>()
+  var targets = List<u32>()
   for at in cells {
-    cell.each_target(layout, start + at, words[at..], to => targets.push(to))
+    cell.push_targets(layout, start + at, words[at..], edit targets)
   }
 
   targets.sort()

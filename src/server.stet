@@ -5,6 +5,7 @@ import ./marker { Marker }
 import ./message { Message }
 import ./network { Network }
 import ./routing { Batch }
+import ./spec/pause { Pause, a_server_has_whole_pages }
 
 // An idle server keeps its credit for this many of the longest delays. More links usually come,
 // and then the credit can leave with the next batch, and needs no message of its own.
@@ -18,8 +19,11 @@ pub type Server {
   last_heard: Int = 0,          // The round in which the latest message came.
 }
 
-pub fn Server.new(layout: Layout, number: Size) -> Server {
-  Server { layout, number, marker: Marker.new(layout) }
+pub fn Server.new(layout: Layout, number: Size, pause: ProofOnly<Pause>) -> Server {
+  proved require pause.graph.layout == layout
+
+  proof a_server_has_whole_pages(pause, number)
+  Server { layout, number, marker: Marker.new(layout, proof_only(pause.share_of(number))) }
 }
 
 pub fn Server.receive(edit self, message: Message, round: Int, edit words: [u64]) {
@@ -45,7 +49,7 @@ pub fn Server.work(edit self, words: [u64], edit network: Network) {
 // Returns none before the briefing, which another server's links can overtake.
 fn Server.trace(edit self, words: [u64]) -> List<u32>? {
   // Nothing is scanned before the briefing, or on a page that the briefing called stale.
-  claim before Marker.scan(offset: scanned) {
+  claim before marker.scan(offset: scanned) {
     old @stale_pages is some(pages) and not pages.has(old @layout.page_of(scanned))
   }
 

@@ -1,4 +1,5 @@
 import ./cell { Header }
+import ./memory { Memory }
 import ./message { Briefing }
 import ./network { Machine, Settings }
 
@@ -20,7 +21,10 @@ fn Rig.new(loan: Int) -> Rig {
     0,
   ]
 
-  Rig { server: Server.new(three_servers, 0), words, network: Network.new(3, Settings { loan }) }
+  spec empty = Memory.new(three_servers, 1)
+  spec pause = Pause { graph: empty.graph([]), cache: empty.cache, kept_pages: BitSet.new() }
+  server = Server.new(three_servers, 0, proof_only(pause))
+  Rig { server, words, network: Network.new(3, Settings { loan }) }
 }
 
 // Runs a round in which the server gets this message, and returns what it sends.

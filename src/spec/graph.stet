@@ -1,0 +1,115 @@
+// An ordinary trace, as a definition. It knows nothing of machines, caches or messages.
+import ../cell
+import ../layout { Address, Layout }
+
+// The whole heap as one array, and the addresses that a trace starts from.
+pub spec data Graph { layout: Layout, words: List<u64>, roots: List<Address> }
+
+pub spec fn Graph.word(self, address: Int) -> u64 { @words.get(address) else 0 }
+
+// Whether the cell at `from` has `to` in one of its slots, or goes on there. cell.stet has the
+// format.
+pub spec fn Graph.links(self, from: Address, to: Address) -> Bool {
+  opaque
+  page_words = @layout.page_words()
+  slots = Int(@word(from)) / 2 % page_words
+  continues = @word(from) % 2 == 1
+  (continues and to == (from / page_words + 1) * page_words)
+    or any at in from + 1..from + 1 + slots { @word(at) == to + 1 }
+}
+
+pub proof fn links_are_targets(graph: Graph, from: Address, words: [u64]) {
+  require words.size > 0, Int(words[0]) / 2 % graph.layout.page_words() < words.size
+  require every at in 0..words.size { words[at] == graph.word(from + at) }
+  claim every to: Address {
+    graph.links(from, to) == cell.is_target(graph.layout, from, words, to)
+  }
+
+  prove every at in from..from + words.size { graph.word(at) == words[at - from] }
+}
+
+spec data Steps { count: Int }
+
+// Whether some chain of links leads from a root to the address.
+pub spec fn Graph.reaches(self, address: Address) -> Bool {
+  opaque
+  any steps: Steps { @reaches_within(steps.count, address) }
+}
+
+spec fn Graph.reaches_within(self, steps: Int, address: Address) -> Bool {
+  decreases steps
+
+  @roots.has(address)
+    or (steps > 0
+      and any from: Address { @reaches_within(steps - 1, from) and @links(from, address) })
+}
+
+pub proof fn a_root_is_reached(graph: Graph, root: Address) {
+  claim if graph.roots.has(root) { graph.reaches(root) }
+
+  if graph.roots.has(root) { reached_in(graph, Steps { count: 0 }, root) }
+}
+
+pub proof fn a_link_is_followed(graph: Graph, from: Address, to: Address) {
+  claim if graph.reaches(from) and graph.links(from, to) { graph.reaches(to) }
+
+  prove every steps: Steps {
+    if graph.reaches_within(steps.count, from) and graph.links(from, to) { graph.reaches(to) }
+  } by {
+    prove graph.reaches_within(max(steps.count, 0), from)
+    reached_in(graph, Steps { count: max(steps.count, 0) + 1 }, to)
+  }
+}
+
+proof fn reached_in(graph: Graph, steps: Steps, address: Address) {
+  require graph.reaches_within(steps.count, address)
+  claim graph.reaches(address)
+}
+
+// One machine's part of the heap: where in its memory each address is, if it's the one to scan it.
+pub spec data Share { graph: Graph, offsets: List<Size?> }
+
+pub spec fn Share.offset_of(self, address: Address) -> Size? { try @offsets.get(address) }
+
+// Whether a share is made of whole pages, which don't overlap.
+pub spec fn Share.is_whole_pages(self) -> Bool {
+  opaque
+  layout = @graph.layout
+  every a: Address, b: Address {
+    if @offset_of(a) is some(offset) {
+      layout.within_page(offset) == layout.within_page(a)
+        and (layout.page_of(a) != layout.page_of(b) or @offset_of(b) == offset + (b - a))
+        and (a == b or @offset_of(b) != offset)
+    }
+  }
+}
+
+// Whether a machine's memory has the graph's data, all through its share.
+pub spec fn Share.is_up_to_date(self, words: [u64]) -> Bool {
+  opaque
+  every address: Address {
+    if @offset_of(address) is some(offset) { (words.get(offset) else 0) == @graph.word(address) }
+  }
+}
+
+// Whether `words` has the graph's data from this address to the end of its page.
+pub spec fn Graph.is_page_at(self, address: Address, words: [u64], offset: Size) -> Bool {
+  every at in offset..offset + @layout.page_words() - @layout.within_page(offset) {
+    (words.get(at) else 0) == @word(address + at - offset)
+  }
+}
+
+pub proof fn a_page_is_up_to_date(share: Share, words: [u64], address: Address, offset: Size) {
+  require share.is_whole_pages(), share.is_up_to_date(words), share.offset_of(address) == offset
+  claim share.graph.is_page_at(address, words, offset)
+
+  layout = share.graph.layout
+  prove every at in offset..offset + layout.page_words() - layout.within_page(offset) {
+    (words.get(at) else 0) == share.graph.word(address + at - offset)
+  } by {
+    prove layout.within_page(offset) == layout.within_page(address)
+    prove address + at - offset < 1 << 32
+    prove layout.page_of(address + at - offset) == layout.page_of(address)
+    prove share.offset_of(address + at - offset) == at
+  }
+}

@@ -1,0 +1,77 @@
+// What's settled when a pause begins, and which machine has to scan each address.
+import bitset { BitSet }
+import ../cache { Cache }
+import ../layout { Address, Layout, max_heap_words }
+import ./graph { Graph, Share }
+
+// The graph has the newest data, and the cache is as the workload left it.
+pub spec data Pause { graph: Graph, cache: Cache, kept_pages: BitSet }
+
+pub spec fn Pause.is_kept(self, address: Address) -> Bool {
+  @kept_pages.has(@graph.layout.page_of(address))
+}
+
+pub spec fn Pause.main_share(self) -> Share {
+  opaque
+
+  claim result.graph == @graph
+  claim every address: Address {
+    result.offset_of(address) == if @is_kept(address) { @cache.offset_of(address) } else { none }
+  }
+
+  offsets = range_list(0, max_heap_words)
+    .map(address => if @is_kept(address) { @cache.offset_of(address) } else { none })
+  Share { graph: @graph, offsets }
+}
+
+pub spec fn Pause.offset_on(self, server: Size, address: Address) -> Size? {
+  layout = @graph.layout
+  if layout.home(address) != server or @is_kept(address) { return none }
+  layout.offset_at_home(address)
+}
+
+pub spec fn Pause.share_of(self, server: Size) -> Share {
+  opaque
+
+  claim result.graph == @graph
+  claim every address: Address { result.offset_of(address) == @offset_on(server, address) }
+
+  offsets = range_list(0, max_heap_words).map(address => @offset_on(server, address))
+  Share { graph: @graph, offsets }
+}
+
+pub proof fn the_main_computer_has_whole_pages(pause: Pause) {
+  require pause.cache.layout == pause.graph.layout
+  claim pause.main_share().is_whole_pages()
+
+  shape = pause.graph.layout
+  prove every a: Address, b: Address {
+    if pause.cache.offset_of(a) is some(offset) {
+      shape.within_page(offset) == shape.within_page(a)
+        and (shape.page_of(a) != shape.page_of(b) or pause.cache.offset_of(b) == offset + (b - a))
+        and (a == b or pause.cache.offset_of(b) != offset)
+    }
+  } by {
+    cache.a_page_stays_whole(pause.cache, a, b)
+    cache.no_two_words_share_an_offset(pause.cache, a, b)
+  }
+}
+
+pub proof fn a_server_has_whole_pages(pause: Pause, server: Size) {
+  claim pause.share_of(server).is_whole_pages()
+
+  shape = pause.graph.layout
+  prove every a: Address, b: Address {
+    if pause.offset_on(server, a) is some(offset) {
+      shape.within_page(offset) == shape.within_page(a)
+        and (shape.page_of(a) != shape.page_of(b) or pause.offset_on(server, b) == offset + (b - a))
+        and (a == b or pause.offset_on(server, b) != offset)
+    }
+  } by {
+    layout.a_page_stays_whole(shape, a)
+    layout.a_page_stays_whole(shape, b)
+    if pause.offset_on(server, b) == pause.offset_on(server, a) {
+      layout.no_two_words_share_a_place(shape, a, b)
+    }
+  }
+}
