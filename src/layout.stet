@@ -39,18 +39,29 @@ pub fn Layout.home(self, address: Address) -> Size {
 }
 
 pub fn Layout.offset_at_home(self, address: Address) -> Size {
+  claim result <= address
+
   stripe = address >> @stripe_shift
   ((stripe / @servers) << @stripe_shift) + @within_stripe(address)
 }
 
 // Undoes `home` and `offset_at_home`.
 pub fn Layout.address_of(self, server: Size, offset: Size) -> Address {
+  claim result == @address_at(server, offset)
+
   stripe = (offset >> @stripe_shift) * @servers + server
   (stripe << @stripe_shift) + @within_stripe(offset)
 }
 
+pub spec fn Layout.address_at(self, server: Int, offset: Int) -> Int {
+  opaque
+  stripe = 1 << @stripe_shift
+  (offset / stripe * @servers + server) * stripe + offset % stripe
+}
+
 pub proof fn a_link_arrives_unchanged(layout: Layout, address: Address) {
   claim layout.address_of(layout.home(address), layout.offset_at_home(address)) == address
+  claim layout.address_at(layout.home(address), layout.offset_at_home(address)) == address
 }
 
 fn Layout.within_stripe(self, word: Size) -> Size { word & ((1 << @stripe_shift) - 1) }

@@ -61,7 +61,13 @@ pub fn Network.is_repaid(self) -> Bool {
   @owed == 0
 }
 
+pub spec fn has_one_more(now: [Envelope], before: [Envelope], to: Machine, body: [u8]) -> Bool {
+  now.last() is some(sent) and now == before + [sent] and sent.to == to and sent.body == body
+}
+
 pub fn Network.send_from_main(edit self, server: Size, take body: List<u8>) {
+  claim has_one_more(@in_transit, old @in_transit, :server(server), body)
+
   envelope = @seal(:main_computer, :server(server), @settings.loan, body)
   @owed += envelope.credit
   @in_transit.push(envelope)
@@ -75,6 +81,7 @@ pub fn Network.send_from_server(
   take body: List<u8>,
 ) {
   require credit <= @purses[server]
+  claim has_one_more(@in_transit, old @in_transit, to, body)
 
   envelope = @seal(:server(server), to, credit, body)
   @purses[server] -= envelope.credit
@@ -96,9 +103,14 @@ fn Network.seal(
 
 // Moves on by one round, and returns the messages that arrive in it.
 pub fn Network.next_round(edit self) -> List<Envelope> {
+  // No message is lost, repeated or changed.
+  claim is_permutation(result + @in_transit, old @in_transit)
+
   @round += 1
   var arrived = List<Envelope>()
   for at in reverse 0..@in_transit.size {
+    invariant is_permutation(arrived + @in_transit, old @in_transit)
+
     if @in_transit[at].due > @round { continue }
     envelope = @in_transit.swap_remove(at)
     match envelope.to {
