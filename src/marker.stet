@@ -2,7 +2,9 @@
 import bitset { BitSet }
 import ./cell
 import ./layout { Address, Layout }
+import ./network { Machine }
 import ./spec/graph { Graph, Share }
+import ./spec/mail { has_link }
 
 pub type Marker {
   layout: Layout,
@@ -29,6 +31,24 @@ pub spec fn Marker.has_seen(self, address: Address) -> Bool {
 }
 
 pub spec fn Marker.is_idle(self) -> Bool { @to_visit.is_empty() }
+
+// Whether this is the earlier marker, once it has been given these links.
+pub spec fn Marker.has_added(self, was: Marker, to: Machine, links: [Int]) -> Bool {
+  @share == was.share and every address: Address {
+    @has_seen(address) == (was.has_seen(address) or has_link(@layout, to, links, address))
+      and @has_passed_on(address) == was.has_passed_on(address)
+  }
+}
+
+// Whether this is the earlier marker, once it has dealt with all that it had, and passed on each of
+// these links for the first and only time.
+pub spec fn Marker.has_traced(self, was: Marker, leaving: [u32]) -> Bool {
+  @share == was.share and @is_idle() and every address: Address {
+    (@has_seen(address) or not was.has_seen(address))
+      and leaving.count_of(u32(address))
+        == Int(@has_passed_on(address)) - Int(was.has_passed_on(address))
+  }
+}
 
 spec fn is_marked(share: Share, marks: BitSet, address: Address) -> Bool {
   share.offset_of(address) is some(offset) and marks.has(offset)
@@ -91,21 +111,30 @@ pub fn Marker.add(edit self, address: Address) {
   @to_visit.push(u32(address))
 }
 
+// Adds the links of a message that came to this machine.
+pub fn Marker.add_links(edit self, to: Machine, links: [u32]) {
+  proved require every address: Address {
+    if has_link(@layout, to, links, address) { @share.graph.reaches(address) }
+  }
+
+  claim @has_added(old self, to, links)
+
+  for _at, link in links {
+    invariant @has_added(old self, to, links[.._at])
+
+    address: Address = if to is :server(number) { @layout.address_of(number, link) } else { link }
+    prove has_link(@layout, to, links, address)
+    @add(address)
+  }
+}
+
 // Marks all that can be reached without leaving this machine, and returns the links that lead off
 // it, apart from any that it has returned before. `locate` gives an address's offset in `words`, or
 // none if this machine mustn't scan it.
 pub inline fn Marker.trace(edit self, words: [u64], locate: fn(Address) -> Size?) -> List<u32> {
   proved require every address: Address { locate(address) == @share.offset_of(address) }
   proved require @share.is_up_to_date(words)
-  claim @share == old @share, @is_idle()
-  claim every address: Address {
-    if (old self).has_seen(address) { @has_seen(address) }
-  }
-
-  claim every address: Address {
-    result.count_of(u32(address))
-      == Int(@has_passed_on(address)) - Int((old self).has_passed_on(address))
-  }
+  claim @has_traced(old self, result)
 
   var leaving = List<u32>()
   loop {

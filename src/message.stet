@@ -39,7 +39,7 @@ pub spec fn Message.meaning(self) -> Meaning {
 }
 
 // What these bytes say. `encode` and `decode` both agree with it, so nothing changes on the way.
-pub spec fn meaning(bytes: [u8]) -> Meaning {
+pub spec fn meaning_of(bytes: [u8]) -> Meaning {
   opaque
   has_briefing = number_at(bytes, 0, 1) == 1
   left_out = Numbers { values: [], end: 1 }
@@ -56,7 +56,7 @@ pub spec fn meaning(bytes: [u8]) -> Meaning {
 }
 
 pub fn Message.encode(self) -> List<u8> {
-  claim if @meaning().offsets.size == @meaning().words.size { meaning(result) == @meaning() }
+  claim if @meaning().offsets.size == @meaning().words.size { meaning_of(result) == @meaning() }
 
   var out = Writer.new()
   wire.put_bits(edit out, Int(@briefing is not none), 1)
@@ -71,7 +71,7 @@ pub fn Message.encode(self) -> List<u8> {
 }
 
 pub fn decode(bytes: [u8]) -> Message fails cursor.Error {
-  claim if succeeds { result.meaning() == meaning(bytes) }
+  claim if succeeds { result.meaning() == meaning_of(bytes) }
 
   var input = low_bits.reader(bytes), message = Message {}
   if input.unsigned(1) == 1 {

@@ -2,10 +2,11 @@
 import bitset { BitSet }
 import ./layout { Address, Layout }
 import ./marker { Marker }
-import ./message { Message }
+import ./message { Briefing, Message }
 import ./network { Network }
 import ./routing { Batch }
-import ./spec/pause { Pause, a_server_has_whole_pages }
+import ./spec/mail { has_worked, is_true }
+import ./spec/pause { Pause, a_briefed_server_is_up_to_date, a_server_has_whole_pages }
 
 // An idle server keeps its credit for this many of the longest delays. More links usually come,
 // and then the credit can leave with the next batch, and needs no message of its own.
@@ -13,48 +14,140 @@ const patience = 8
 
 pub type Server {
   layout: Layout,
-  number: Size,
+  pub readonly number: Size,
+  pub readonly pause: ProofOnly<Pause>,
   pub readonly marker: Marker,
   stale_pages: BitSet? = none,  // This is none until the briefing comes.
   last_heard: Int = 0,          // The round in which the latest message came.
 }
+  claim @layout == @pause.graph.layout, @marker.share == @pause.share_of(@number)
+
+  // The pages that a server takes to be stale are just those that the main computer traces.
+  claim if @stale_pages is some(pages) { lists_kept_pages(@pause, @number, pages) }
+
+spec fn lists_kept_pages(pause: Pause, server: Size, pages: BitSet) -> Bool {
+  opaque
+  layout = pause.graph.layout
+  every address: Address {
+    if layout.home(address) == server {
+      pages.has(layout.page_of(layout.offset_at_home(address))) == pause.is_kept(address)
+    }
+  }
+}
+
+pub spec fn Server.is_briefed(self) -> Bool { @stale_pages is not none }
+
+pub spec fn Server.may_hold(self, words: [u64]) -> Bool {
+  @pause.allows(@number, words, @is_briefed())
+}
 
 pub fn Server.new(layout: Layout, number: Size, pause: ProofOnly<Pause>) -> Server {
   proved require pause.graph.layout == layout
+  claim result.number == number, result.pause == pause, not result.is_briefed()
+  claim every address: Address { not result.marker.has_passed_on(address) }
 
   proof a_server_has_whole_pages(pause, number)
-  Server { layout, number, marker: Marker.new(layout, proof_only(pause.share_of(number))) }
+  Server { layout, number, pause, marker: Marker.new(layout, proof_only(pause.share_of(number))) }
 }
 
 pub fn Server.receive(edit self, message: Message, round: Int, edit words: [u64]) {
+  proved require @may_hold(words), is_true(@pause, :server(@number), message.meaning())
+  claim @number == old @number, @pause == old @pause, @may_hold(words)
+  claim @is_briefed() == ((old self).is_briefed() or message.briefing is not none)
+  claim @marker.has_added(old @marker, :server(@number), message.links)
+
   @last_heard = round
   if message.briefing is some(briefing) {
-    for at, offset in briefing.offsets { words[offset] = briefing.words[at] }
-    @stale_pages = BitSet.of(briefing.stale_pages.map(page => Int(page)))
+    apply_changes(briefing, edit words)
+    stale_pages = BitSet.of(briefing.stale_pages.map(page => Int(page)))
+    prove every page: Size {
+      stale_pages.has(page) == message.meaning().stale_pages.has(page)
+    }
+
+    prove lists_kept_pages(@pause, @number, stale_pages)
+    prove @pause.allows(@number, words, true)
+    @stale_pages = stale_pages
   }
 
-  for offset in message.links { @marker.add(@layout.address_of(@number, offset)) }
+  @marker.add_links(:server(@number), message.links)
+}
+
+fn apply_changes(briefing: Briefing, edit words: [u64]) {
+  claim are_applied(briefing, briefing.offsets.size, old words, words)
+
+  for at, offset in briefing.offsets {
+    invariant are_applied(briefing, at, old words, words)
+
+    words[offset] = briefing.words[at]
+  }
+}
+
+// Whether the first `count` changes have been made, and no others.
+spec fn are_applied(briefing: Briefing, count: Int, before: [u64], words: [u64]) -> Bool {
+  words.size == before.size and every offset: Size {
+    if any at in 0..count { briefing.offsets.get(at) is some(each) and each == offset } {
+      offset < words.size and any at in 0..count {
+        briefing.offsets.get(at) is some(each)
+          and each == offset
+          and briefing.words.get(at) == words[offset]
+      }
+    } else {
+      words.get(offset) == before.get(offset)
+    }
+  }
 }
 
 // Does all the work that it has. Call it in each round in which the server holds credit.
 pub fn Server.work(edit self, words: [u64], edit network: Network) {
+  proved require @may_hold(words)
+  claim @number == old @number, @pause == old @pause, @is_briefed() == (old self).is_briefed()
+  claim if @is_briefed() { @marker.is_idle() }
+  claim has_worked(
+    @pause,
+    :server(@number),
+    old @marker,
+    @marker,
+    old network.in_transit,
+    network.in_transit,
+  )
+
   leaving = @trace(words) else return
-  if not leaving.is_empty() {
-    @spend_credit(@batches_within(network.purses[@number], leaving), edit network)
-  } else if network.round - @last_heard >= patience * network.settings.max_delay {
-    @spend_credit([routing.for_main_computer([])], edit network)
-  }
+  is_waiting = network.round - @last_heard < patience * network.settings.max_delay
+  if leaving.is_empty() and is_waiting { return }
+  batches = @batches_within(network.purses[@number], leaving)
+  @spend_credit(batches, edit network)
+  proof routing.sending_finishes_the_work(
+    @pause,
+    :server(@number),
+    old @marker,
+    @marker,
+    leaving,
+    batches,
+    old network.in_transit,
+    network.in_transit,
+  )
 }
 
 // Returns none before the briefing, which another server's links can overtake.
 fn Server.trace(edit self, words: [u64]) -> List<u32>? {
+  proved require @may_hold(words)
+
   // Nothing is scanned before the briefing, or on a page that the briefing called stale.
   claim before marker.scan(offset: scanned) {
     old @stale_pages is some(pages) and not pages.has(old @layout.page_of(scanned))
   }
 
+  claim @number == old @number, @pause == old @pause, @is_briefed() == (old self).is_briefed()
+  claim (result is not none) == @is_briefed()
+  claim if result is some(leaving) {
+    @marker.has_traced(old @marker, leaving)
+  } else {
+    identical(@marker, old @marker)
+  }
+
   stale_pages = try @stale_pages
   (layout, number) = (@layout, @number)
+  proof a_briefed_server_is_up_to_date(@pause, number, words)
   @marker.trace(words, address => {
     if layout.home(address) != number { return none }
     offset = layout.offset_at_home(address)
@@ -63,16 +156,22 @@ fn Server.trace(edit self, words: [u64]) -> List<u32>? {
 }
 
 // Each batch needs some credit. If there's too little, the main computer can lend more, so it gets
-// all of the links to pass on.
+// all of the links to pass on. With no links, an empty batch returns the credit.
 fn Server.batches_within(self, credit: Size, leaving: [u32]) -> List<Batch> {
+  claim routing.are_for(@layout, result, :server(@number), leaving)
+
   batches = routing.batches(@layout, :server(@number), leaving)
-  if batches.size <= credit { batches } else { [routing.for_main_computer(copy leaving)] }
+  if 1 <= batches.size <= credit { batches } else { [routing.for_main_computer(copy leaving)] }
 }
 
 // Sends the batches with the whole purse, so that none of it has to be returned separately. As
 // little as possible goes to the main computer, where it's of no more use.
 fn Server.spend_credit(self, batches: [Batch], edit network: Network) {
+  claim routing.are_sent(batches, old network.in_transit, network.in_transit)
+
   for at, batch in batches {
+    invariant routing.are_sent(batches[..at], old network.in_transit, network.in_transit)
+
     left = batches.size - at
     share = if batch.to is :main_computer and left > 1 { 1 } else { network.purses[@number] / left }
     network.send_from_server(@number, batch.to, share, batch.message.encode())

@@ -1,6 +1,5 @@
 import ./cell { Header }
 import ./memory { Memory }
-import ./message { Briefing }
 import ./network { Machine, Settings }
 
 // Server 0 of 3 has the addresses 0 to 7, in two pages. Server 1 has 8 to 15.

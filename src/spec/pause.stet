@@ -40,6 +40,24 @@ pub spec fn Pause.share_of(self, server: Size) -> Share {
   Share { graph: @graph, offsets }
 }
 
+// A server's copy of a word may be out of date only if the cache has changed it. Once the server
+// has had its briefing, that's only on the pages that are kept.
+pub spec fn Pause.allows(self, server: Size, words: [u64], is_briefed: Bool) -> Bool {
+  opaque
+  layout = @graph.layout
+  every address: Address {
+    may_be_old = @cache.has_changed(address) and (@is_kept(address) or not is_briefed)
+    if layout.home(address) == server and not may_be_old {
+      (words.get(layout.offset_at_home(address)) else 0) == @graph.word(address)
+    }
+  }
+}
+
+pub proof fn a_briefed_server_is_up_to_date(pause: Pause, server: Size, words: [u64]) {
+  require pause.allows(server, words, true)
+  claim pause.share_of(server).is_up_to_date(words)
+}
+
 pub proof fn the_main_computer_has_whole_pages(pause: Pause) {
   require pause.cache.layout == pause.graph.layout
   claim pause.main_share().is_whole_pages()
