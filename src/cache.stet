@@ -126,17 +126,48 @@ pub fn Cache.store(edit self, offset: Size, word: u64) {
 
 // Returns them in ascending order.
 pub fn Cache.modified_pages(self) -> List<Size> {
+  claim every page: Size { result.count_of(page) == Int(@is_modified(page)) }
+
   @frames.filter(frame => frame.is_modified).map(frame => frame.page).sorted()
 }
 
 // Returns the words that the page's server hasn't seen, in ascending order.
 pub fn Cache.changes(self, page: Size) -> List<Change> {
+  claim every change in result {
+    @layout.page_of(change.address) == page and @word(change.address) == change.word
+  }
+
+  claim every address: Address {
+    if @layout.page_of(address) == page and @has_changed(address) {
+      any change in result { change.address == address }
+    }
+  }
+
   start = @start_of(page)
   var changes = List<Change>()
   for at in 0..@layout.page_words() {
+    invariant every change in changes {
+      @layout.page_of(change.address) == page and @word(change.address) == change.word
+    }
+
+    invariant every earlier in 0..at {
+      if @is_changed[start + earlier] {
+        any change in changes { change.address == @layout.page_start(page) + earlier }
+      }
+    }
+
     if @is_changed[start + at] {
       changes.push(Change { address: @layout.page_start(page) + at, word: @words[start + at] })
     }
+  }
+
+  prove every address: Address {
+    if @layout.page_of(address) == page and @has_changed(address) {
+      any change in changes { change.address == address }
+    }
+  } by {
+    prove address == @layout.page_start(page) + @layout.within_page(address)
+    prove @is_changed[start + @layout.within_page(address)]
   }
 
   changes

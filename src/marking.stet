@@ -1,17 +1,22 @@
 // One pause's marking: the main computer's part in it, and the rounds that drive all the machines.
 import bitset { BitSet }
+import ./briefings
 import ./layout { Address, Layout }
 import ./marker { Marker }
 import ./memory { Memory }
-import ./message { Briefing, Message }
-import ./network { Network, Settings }
+import ./message { Briefing, Message, meaning_of }
+import ./network { Envelope, Network, Settings }
 import ./plan { Decision }
 import ./routing { Batch }
 import ./server { Server }
+import ./spec/graph { a_root_is_reached }
+import ./spec/mail { carries, has_link, has_worked, is_sent, is_true, is_truthful }
 import ./spec/pause { Pause, the_main_computer_has_whole_pages }
+import ./spec/scene { Scene, is_briefing_for }
 
 pub type Marking {
   layout: Layout,
+  pub readonly pause: ProofOnly<Pause>,
   kept_pages: BitSet,  // The modified pages that the main computer traces.
   main_marker: Marker,
   servers: List<Server>,
@@ -20,6 +25,37 @@ pub type Marking {
   pub readonly links_sent: Int = 0,
   pub readonly briefing_bytes: Int = 0,
 }
+  claim @layout == @pause.graph.layout, identical(@kept_pages, @pause.kept_pages)
+  claim Scene { pause: @pause, main: @main_marker, servers: @servers, mail: [] }.is_shared_out()
+
+// `unread` has the messages that have arrived in this round, and that nobody has looked at yet.
+spec fn Marking.scene(self, unread: [Envelope]) -> Scene {
+  Scene { pause: @pause, main: @main_marker, servers: @servers, mail: unread + @network.in_transit }
+}
+
+// Whether each machine's memory has what the pause needs it to have by now.
+pub spec fn Marking.fits(self, memory: Memory) -> Bool {
+  memory.layout == @layout
+    and memory.cache.has_same_words(@pause.cache)
+    and memory.servers.size == @servers.size
+    and every number, server in @servers { server.may_hold(memory.servers[number]) }
+}
+
+// Between rounds, only a server that's waiting for its briefing has links that it hasn't traced.
+spec fn Marking.is_between_rounds(self, memory: Memory) -> Bool {
+  @fits(memory)
+    and @scene([]).is_on_track()
+    and @main_marker.is_idle()
+    and every server in @servers { not server.is_briefed() or server.marker.is_idle() }
+}
+
+// Whether every server has had its briefing, and no machine is left with a link to trace.
+pub spec fn Marking.has_no_work_left(self) -> Bool {
+  @main_marker.is_idle()
+    and every server in @servers { server.is_briefed() and server.marker.is_idle() }
+}
+
+pub spec fn Marking.has_marked(self, address: Address) -> Bool { @scene([]).is_marked(address) }
 
 // Marks all that the roots reach. There has to be a decision for each modified page, in ascending
 // order. The pages that are sent back are clean afterward.
@@ -29,12 +65,40 @@ pub fn mark(
   decisions: [Decision],
   settings: Settings,
 ) -> Marking {
+  proved require memory.is_coherent()
+
+  // The marks are exactly those of an ordinary trace of the newest data.
+  claim every address: Address {
+    result.has_marked(address) == (old memory).graph(roots).reaches(address)
+  }
+
   // Marking ends only when no batch is in transit, and no server is able to send one.
   claim result.network.in_transit.is_empty()
   claim result.network.purses.all(purse => purse == 0)
+  claim result.has_no_work_left()
+
+  // The pause changes no data, and each page that it calls clean is up to date on its server.
+  claim memory.loses_nothing(old memory), result.fits(memory)
 
   var marking = start(edit memory, roots, decisions, settings)
-  while not marking.network.is_repaid() { marking.run_round(edit memory) }
+  spec (pause, cache) = (marking.pause, memory.cache)
+  while not marking.network.is_repaid() {
+    invariant marking.is_between_rounds(memory), identical(marking.pause, pause)
+    invariant identical(memory.cache, cache), memory.servers.size == old memory.servers.size
+
+    marking.run_round(edit memory)
+  }
+
+  proof scene.with_no_mail_all_are_briefed(marking.scene([]))
+  prove every address: Address { marking.has_marked(address) == pause.graph.reaches(address) } by {
+    scene.the_marks_are_exact(marking.scene([]), address)
+  }
+
+  prove every number: Size {
+    if memory.servers.get(number) is some(words) { pause.allows(number, words, true) }
+  }
+
+  proof briefings.the_pause_loses_nothing(pause, old memory, memory, roots)
   marking
 }
 
@@ -46,65 +110,167 @@ fn start(
   settings: Settings,
 ) -> Marking {
   require decisions.map(decision => decision.page) == memory.cache.modified_pages()
+  proved require memory.is_coherent()
+  claim briefings.has_begun(result.pause, old memory, memory, roots)
+  claim result.is_between_rounds(memory)
 
   layout = memory.layout
-  kept = decisions.filter(decision => decision.method is :trace_here)
-  kept_pages = BitSet.of(kept.map(decision => decision.page))
+  kept_pages = briefings.kept_pages(decisions)
   pause: ProofOnly<Pause> =
     proof_only(Pause { graph: memory.graph(roots), cache: memory.cache, kept_pages })
+  proof briefings.the_plan_is_sound(pause, memory, roots, decisions)
   proof the_main_computer_has_whole_pages(pause)
   var marking = Marking {
     layout,
+    pause,
     kept_pages,
     main_marker: Marker.new(layout, proof_only(pause.main_share())),
     servers: List.filled_by(memory.servers.size, number => Server.new(layout, number, pause)),
     network: Network.new(memory.servers.size, settings),
   }
 
-  var messages = brief_servers(edit memory, decisions).map(briefing => Message { briefing })
-  for root in roots { marking.main_marker.add(root) }
-  for batch in marking.trace_on_main(memory) {
-    messages[receiver(batch)].links = batch.message.links
-  }
-
-  for number, first in messages {
-    body = first.encode()
-    marking.briefing_bytes += body.size - Message { links: first.links }.encode().size
-    marking.network.send_from_main(number, body)
-  }
-
+  all_briefings = briefings.prepare(edit memory, decisions, pause)
+  spec prepared = all_briefings
+  add_roots(edit marking.main_marker, roots)
+  spec unused = marking.main_marker
+  leaving = marking.trace_on_main(memory)
+  batches = routing.batches(layout, :main_computer, leaving)
+  first = with_briefings(all_briefings, batches)
+  send_from_main(edit marking.network, first)
+  links_alone = first.sum(batch => Message { links: batch.message.links }.encode().size)
+  marking.briefing_bytes = marking.network.traffic.body_bytes - links_alone
+  proof the_first_messages_are_on_track(
+    marking.scene([]),
+    unused,
+    leaving,
+    batches,
+    first,
+    prepared,
+  )
+  proof scene.the_start_is_on_track(marking.scene([]), unused)
   marking
 }
 
-fn brief_servers(edit memory: Memory, decisions: [Decision]) -> List<Briefing> {
-  layout = memory.layout
-  var briefings = List.filled(memory.servers.size, Briefing {})
-  for decision in decisions {
-    address = layout.page_start(decision.page)
-    edit briefing = briefings[layout.home(address)]
-    match decision.method {
-      :trace_here => briefing.stale_pages.push(u32(layout.page_of(layout.offset_at_home(address))))
-      :send_back => {
-        for change in memory.cache.changes(decision.page) {
-          briefing.offsets.push(u32(layout.offset_at_home(change.address)))
-          briefing.words.push(change.word)
-        }
+proof fn the_first_messages_are_on_track(
+  now: Scene,
+  unused: Marker,
+  leaving: [u32],
+  batches: [Batch],
+  first: [Batch],
+  all_briefings: [Briefing],
+) {
+  spec pause = now.pause
+  spec shape = pause.graph.layout
 
-        memory.cache.mark_clean(decision.page)
+  require now.main.share.graph == pause.graph, now.main.has_traced(unused, leaving)
+  require routing.are_for(shape, batches, :main_computer, leaving)
+  require are_briefed(first, all_briefings, batches), routing.are_sent(first, [], now.mail)
+  require briefings.are_full(pause, all_briefings)
+
+  claim has_worked(pause, :main_computer, unused, now.main, [], now.mail)
+  claim every number in 0..all_briefings.size { is_briefing_for(now.mail[number], number) }
+
+  prove every at, each in first { meaning_of(now.mail[at].body) == each.message.meaning() }
+  prove every at, each in first {
+    every address: Address {
+      carries(shape, now.mail[at], address) == each.has(shape, address)
+    }
+  }
+
+  prove every each in first {
+    every address: Address {
+      if each.has(shape, address) { leaving.has(u32(address)) }
+    }
+  }
+
+  prove every address in leaving { pause.graph.reaches(address) } by {
+    prove now.main.has_seen(address)
+  }
+
+  prove every at in 0..first.size { is_truthful(pause, now.mail[at]) }
+  prove every batch in batches {
+    every address: Address {
+      if batch.has(shape, address) {
+        batch.to is :server(number) and first[number].has(shape, address)
       }
     }
   }
 
-  briefings
+  prove every address in leaving { is_sent(shape, now.mail, :main_computer, address) }
 }
 
-fn Marking.trace_on_main(edit self, memory: Memory) -> List<Batch> {
-  leaving = @main_marker.trace(memory.cache.words, address => {
+fn add_roots(edit marker: Marker, roots: [Address]) {
+  proved require roots == marker.share.graph.roots
+  claim marker.share == old marker.share
+  claim every root in roots { marker.has_seen(root) }
+  claim every address: Address {
+    marker.has_passed_on(address) == (old marker).has_passed_on(address)
+  }
+
+  for _at, root in roots {
+    invariant marker.share == old marker.share
+    invariant every earlier in roots[.._at] { marker.has_seen(earlier) }
+    invariant every address: Address {
+      marker.has_passed_on(address) == (old marker).has_passed_on(address)
+    }
+
+    proof a_root_is_reached(marker.share.graph, root)
+    marker.add(root)
+  }
+}
+
+// Returns a batch for every server, with its briefing and any links that it has in `batches`.
+fn with_briefings(take all_briefings: List<Briefing>, batches: [Batch]) -> List<Batch> {
+  claim are_briefed(result, all_briefings, batches)
+
+  var first = List<Batch>()
+  for number, briefing in take all_briefings {
+    first.push(Batch { to: :server(number), message: Message { briefing } })
+  }
+
+  for _at, batch in batches {
+    invariant are_briefed(first, old all_briefings, batches[.._at])
+
+    first[receiver(batch)].message.links.extend(batch.message.links)
+  }
+
+  first
+}
+
+spec fn are_briefed(first: [Batch], all_briefings: [Briefing], batches: [Batch]) -> Bool {
+  first.size == all_briefings.size
+    and (every batch in batches { batch.to is :server(number) and number < first.size })
+    and every number, each in first {
+      each.to is :server(to)
+        and to == number
+        and each.message.briefing == all_briefings[number]
+        and every link: u32 {
+          each.message.links.has(link)
+            == any batch in batches { batch.to == each.to and batch.message.links.has(link) }
+        }
+    }
+}
+
+// Returns the links that leave the main computer.
+fn Marking.trace_on_main(edit self, memory: Memory) -> List<u32> {
+  proved require @fits(memory)
+  claim @main_marker.has_traced(old @main_marker, result)
+  claim identical(self, Marking { ..old self, main_marker: @main_marker })
+
+  @main_marker.trace(memory.cache.words, address => {
     is_kept = @kept_pages.has(memory.layout.page_of(address))
     if is_kept { memory.cache.offset_of(address) } else { none }
   })
+}
 
-  routing.batches(@layout, :main_computer, leaving)
+fn send_from_main(edit network: Network, batches: [Batch]) {
+  claim routing.are_sent(batches, old network.in_transit, network.in_transit)
+
+  for _at, batch in batches {
+    invariant routing.are_sent(batches[.._at], old network.in_transit, network.in_transit)
+
+    network.send_from_main(receiver(batch), batch.message.encode())
+  }
 }
 
 fn receiver(batch: Batch) -> Size {
@@ -114,32 +280,117 @@ fn receiver(batch: Batch) -> Size {
 
 // Each machine reads all that has arrived before it does any work, which makes its batches larger.
 fn Marking.run_round(edit self, edit memory: Memory) {
-  for envelope in @network.next_round() {
-    arrived = message.decode(envelope.body) catch _ { panic("the network damages nothing") }
-    @links_sent += arrived.links.size
-    match envelope.to {
-      :main_computer => for address in arrived.links { @main_marker.add(address) }
-      :server(number) => {
-        @servers[number].receive(arrived, @network.round, edit memory.servers[number])
-        @busy.add(number)
-      }
+  proved require @is_between_rounds(memory)
+  claim @is_between_rounds(memory), identical(@pause, old @pause)
+  claim identical(memory.cache, old memory.cache), memory.servers.size == old memory.servers.size
+
+  arrived = @network.next_round()
+  proof scene.reordering_the_mail_stays_on_track((old self).scene([]), @scene(arrived))
+  for _at, envelope in arrived {
+    invariant @fits(memory), @scene(arrived[_at..]).is_on_track(), @knows_who_is_busy()
+    invariant identical(@pause, old @pause), identical(memory.cache, old memory.cache)
+    invariant @servers.size == old @servers.size
+
+    spec was = @scene(arrived[_at..])
+    prove was.mail[0] == envelope
+    @deliver(envelope, edit memory, proof_only(arrived[_at + 1..]))
+  }
+
+  @work_on_main(memory)
+  @work_on_servers(memory)
+}
+
+// Whether each server that could trace some links now is listed as busy.
+spec fn Marking.knows_who_is_busy(self) -> Bool {
+  every server in @servers {
+    @busy.has(server.number) or not server.is_briefed() or server.marker.is_idle()
+  }
+}
+
+fn Marking.deliver(
+  edit self,
+  envelope: Envelope,
+  edit memory: Memory,
+  later: ProofOnly<List<Envelope>>,
+) {
+  proved require @fits(memory), @scene([envelope] + later).is_on_track(), @knows_who_is_busy()
+  claim @fits(memory), @scene(later).is_on_track(), @knows_who_is_busy()
+  claim identical(@pause, old @pause), identical(memory.cache, old memory.cache)
+  claim @servers.size == old @servers.size
+
+  spec was = @scene([envelope] + later)
+  prove is_truthful(@pause, was.mail[0])
+  arrived = message.decode(envelope.body) catch _ { panic("the network damages nothing") }
+  prove is_true(@pause, envelope.to, arrived.meaning())
+  prove every address: Address {
+    carries(@layout, envelope, address) == has_link(@layout, envelope.to, arrived.links, address)
+  }
+
+  @links_sent += arrived.links.size
+  match envelope.to {
+    :main_computer => @main_marker.add_links(:main_computer, arrived.links)
+    :server(number) => {
+      @servers[number].receive(arrived, @network.round, edit memory.servers[number])
+      @busy.add(number)
     }
   }
 
-  for batch in @trace_on_main(memory) {
-    @network.send_from_main(receiver(batch), batch.message.encode())
+  proof scene.a_delivery_stays_on_track(was, @scene(later), envelope)
+}
+
+fn Marking.work_on_main(edit self, memory: Memory) {
+  proved require @fits(memory), @scene([]).is_on_track()
+  claim @scene([]).is_on_track(), @main_marker.is_idle()
+  claim identical(self, Marking { ..old self, main_marker: @main_marker, network: @network })
+
+  leaving = @trace_on_main(memory)
+  batches = routing.batches(@layout, :main_computer, leaving)
+  send_from_main(edit @network, batches)
+  proof routing.sending_finishes_the_work(
+    @pause,
+    :main_computer,
+    old @main_marker,
+    @main_marker,
+    leaving,
+    batches,
+    old @network.in_transit,
+    @network.in_transit,
+  )
+  proof scene.a_turn_stays_on_track((old self).scene([]), @scene([]), :main_computer)
+}
+
+fn Marking.work_on_servers(edit self, memory: Memory) {
+  proved require @fits(memory),
+    @scene([]).is_on_track(),
+    @main_marker.is_idle(),
+    @knows_who_is_busy()
+  claim @is_between_rounds(memory), identical(@pause, old @pause)
+
+  for number in @busy {
+    invariant @fits(memory), @scene([]).is_on_track(), identical(@pause, old @pause)
+    invariant @scene([]).is_shared_out(), @main_marker.is_idle()
+    invariant every server in @servers {
+      _rest.has(server.number) or not server.is_briefed() or server.marker.is_idle()
+    }
+
+    spec was = @scene([])
+    @servers[number].work(memory.servers[number], edit @network)
+    proof scene.a_turn_stays_on_track(was, @scene([]), :server(number))
   }
 
-  for number in @busy { @servers[number].work(memory.servers[number], edit @network) }
   @busy.retain(number => @network.purses[number] > 0)
 }
 
 // The marks stay on the machine that made them, where a sweep would need them. The simulator looks
 // at them there, before the workload resumes.
 pub fn Marking.is_marked(self, memory: Memory, address: Address) -> Bool {
+  claim if @fits(memory) { result == @has_marked(address) }
+  claim never panics
+
   if @kept_pages.has(@layout.page_of(address)) {
-    @main_marker.marks.has(memory.cache.offset_of(address) else panic("a kept page is cached"))
+    memory.cache.offset_of(address) is some(offset) and @main_marker.marks.has(offset)
   } else {
-    @servers[@layout.home(address)].marker.marks.has(@layout.offset_at_home(address))
+    @servers.get(@layout.home(address)) is some(server)
+      and server.marker.marks.has(@layout.offset_at_home(address))
   }
 }

@@ -2,10 +2,12 @@
 import bitset { BitSet }
 import ./cache { Capacity }
 import ./layout { Address, Layout }
-import ./marking
+import ./marking { Marking }
+import ./memory { Memory }
 import ./network { Settings, Traffic }
 import ./objects { Object, ObjectHeap }
 import ./plan { Decision }
+import ./spec/graph { Graph }
 import ./workload { Step }
 
 pub type BadName = unknown(Text) | taken(Text)
@@ -42,6 +44,9 @@ pub type Replay {
   roots: Set<Address> = Set(),
   pauses: Int = 0,
 }
+  claim @heap.memory.is_coherent()
+
+spec fn Replay.graph(self) -> Graph { @heap.memory.graph(@roots.keys()) }
 
 pub fn Replay.new(layout: Layout, cache_pages: Capacity, settings: Settings) -> Replay {
   Replay { heap: ObjectHeap.new(layout, cache_pages), settings }
@@ -69,12 +74,21 @@ pub fn Replay.apply(edit self, step: Step) -> Outcome? {
 fn Replay.find(self, name: Str) -> Object { @objects.get(name) else fail BadName.unknown(name) }
 
 pub fn Replay.pause(edit self) -> Outcome {
+  spec newest = (old self).graph()
+
+  // The survivors are exactly the objects that an ordinary trace of the newest data reaches.
+  claim every name, object in old @objects { @objects.has(name) == newest.reaches(object.address) }
+  claim every name, object in @objects { (old @objects).get(name) == object }
+  claim result.survivors == @objects.size
+  claim @heap.memory.loses_nothing(old @heap.memory)
+
   @pauses += 1
   objects_before = @objects.size
   remote_pages = @remote_pages()
   decisions = plan.decide(@heap.memory.layout, @heap.memory.cache)
   marked = marking.mark(edit @heap.memory, @roots.keys(), decisions, @settings)
-  @objects.retain((_, object) => marked.is_marked(@heap.memory, object.address))
+  prove every address: Address { marked.has_marked(address) == newest.reaches(address) }
+  drop_unmarked(edit @objects, marked, @heap.memory)
   Outcome {
     pause_number: @pauses,
     objects_before,
@@ -87,6 +101,14 @@ pub fn Replay.pause(edit self) -> Outcome {
     remote_pages,
     fetch_bytes: network.with_headers(remote_pages * @heap.memory.layout.page_bytes()),
   }
+}
+
+fn drop_unmarked(edit objects: Map<Text, Object>, marked: Marking, memory: Memory) {
+  proved require marked.fits(memory)
+  claim every name, object in old objects { objects.has(name) == marked.has_marked(object.address) }
+  claim every name, object in objects { (old objects).get(name) == object }
+
+  objects.retain((_, object) => marked.is_marked(memory, object.address))
 }
 
 // Counts the pages that aren't in the cache. Those that an earlier pause found empty are left out,

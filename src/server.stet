@@ -43,7 +43,7 @@ pub spec fn Server.may_hold(self, words: [u64]) -> Bool {
 
 pub fn Server.new(layout: Layout, number: Size, pause: ProofOnly<Pause>) -> Server {
   proved require pause.graph.layout == layout
-  claim result.number == number, result.pause == pause, not result.is_briefed()
+  claim result.number == number, identical(result.pause, pause), not result.is_briefed()
   claim every address: Address { not result.marker.has_passed_on(address) }
 
   proof a_server_has_whole_pages(pause, number)
@@ -52,7 +52,7 @@ pub fn Server.new(layout: Layout, number: Size, pause: ProofOnly<Pause>) -> Serv
 
 pub fn Server.receive(edit self, message: Message, round: Int, edit words: [u64]) {
   proved require @may_hold(words), is_true(@pause, :server(@number), message.meaning())
-  claim @number == old @number, @pause == old @pause, @may_hold(words)
+  claim @number == old @number, identical(@pause, old @pause), @may_hold(words)
   claim @is_briefed() == ((old self).is_briefed() or message.briefing is not none)
   claim @marker.has_added(old @marker, :server(@number), message.links)
 
@@ -100,7 +100,9 @@ spec fn are_applied(briefing: Briefing, count: Int, before: [u64], words: [u64])
 // Does all the work that it has. Call it in each round in which the server holds credit.
 pub fn Server.work(edit self, words: [u64], edit network: Network) {
   proved require @may_hold(words)
-  claim @number == old @number, @pause == old @pause, @is_briefed() == (old self).is_briefed()
+  claim @number == old @number,
+    identical(@pause, old @pause),
+    @is_briefed() == (old self).is_briefed()
   claim if @is_briefed() { @marker.is_idle() }
   claim has_worked(
     @pause,
@@ -137,7 +139,9 @@ fn Server.trace(edit self, words: [u64]) -> List<u32>? {
     old @stale_pages is some(pages) and not pages.has(old @layout.page_of(scanned))
   }
 
-  claim @number == old @number, @pause == old @pause, @is_briefed() == (old self).is_briefed()
+  claim @number == old @number,
+    identical(@pause, old @pause),
+    @is_briefed() == (old self).is_briefed()
   claim (result is not none) == @is_briefed()
   claim if result is some(leaving) {
     @marker.has_traced(old @marker, leaving)

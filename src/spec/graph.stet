@@ -61,6 +61,36 @@ pub proof fn a_link_is_followed(graph: Graph, from: Address, to: Address) {
   }
 }
 
+// A set that has the roots, and that no link leaves, has all that's reached.
+pub proof fn a_closed_set_has_all(graph: Graph, has: fn(Address) -> Bool, address: Address) {
+  require every root in graph.roots { has(root) }
+  require every from: Address, to: Address {
+    if has(from) and graph.links(from, to) { has(to) }
+  }
+
+  claim if graph.reaches(address) { has(address) }
+
+  prove every steps: Steps {
+    if graph.reaches_within(steps.count, address) { has(address) }
+  } by {
+    a_closed_set_has_each_step(graph, has, steps.count)
+  }
+}
+
+proof fn a_closed_set_has_each_step(graph: Graph, has: fn(Address) -> Bool, steps: Int) {
+  require every root in graph.roots { has(root) }
+  require every from: Address, to: Address {
+    if has(from) and graph.links(from, to) { has(to) }
+  }
+
+  decreases steps
+  claim every address: Address {
+    if graph.reaches_within(steps, address) { has(address) }
+  }
+
+  if steps > 0 { a_closed_set_has_each_step(graph, has, steps - 1) }
+}
+
 proof fn reached_in(graph: Graph, steps: Steps, address: Address) {
   require graph.reaches_within(steps.count, address)
   claim graph.reaches(address)

@@ -24,18 +24,23 @@ pub spec fn may_go(layout: Layout, from: Machine, to: Machine, address: Address)
 
 // A briefing lists exactly the server's kept pages as stale. It has the newest value of every word
 // that has changed on the server's other pages, and no wrong value.
-pub spec fn is_full_briefing(pause: Pause, server: Size, said: Meaning) -> Bool {
+pub spec fn is_full_briefing(
+  pause: Pause,
+  server: Size,
+  stale_pages: [Int],
+  offsets: [Int],
+  words: [Int],
+) -> Bool {
   opaque
   layout = pause.graph.layout
-  said.offsets.size == said.words.size and every address: Address {
+  offsets.size == words.size and every address: Address {
     offset = layout.offset_at_home(address)
+    is_sent_back = pause.cache.has_changed(address) and not pause.is_kept(address)
     if layout.home(address) == server {
-      said.stale_pages.has(layout.page_of(offset)) == pause.is_kept(address)
-        and (said.offsets.has(offset)
-          or pause.is_kept(address)
-          or not pause.cache.has_changed(address))
-        and every at in 0..said.offsets.size {
-          if said.offsets[at] == offset { said.words[at] == pause.graph.word(address) }
+      stale_pages.has(layout.page_of(offset)) == pause.is_kept(address)
+        and (offsets.has(offset) or not is_sent_back)
+        and every at in 0..offsets.size {
+          if offsets[at] == offset { words[at] == pause.graph.word(address) }
         }
     }
   }
@@ -43,7 +48,9 @@ pub spec fn is_full_briefing(pause: Pause, server: Size, said: Meaning) -> Bool 
 
 // A message has links only to what the roots reach, and any briefing in it is a full one.
 pub spec fn is_true(pause: Pause, to: Machine, said: Meaning) -> Bool {
-  (not said.has_briefing or (to is :server(server) and is_full_briefing(pause, server, said)))
+  (not said.has_briefing
+      or (to is :server(server)
+        and is_full_briefing(pause, server, said.stale_pages, said.offsets, said.words)))
     and every address: Address {
       if has_link(pause.graph.layout, to, said.links, address) { pause.graph.reaches(address) }
     }

@@ -11,6 +11,13 @@ pub spec fn Pause.is_kept(self, address: Address) -> Bool {
   @kept_pages.has(@graph.layout.page_of(address))
 }
 
+// The cache has each kept page, with the graph's data.
+pub spec fn Pause.is_sound(self) -> Bool {
+  @cache.layout == @graph.layout and every address: Address {
+    if @is_kept(address) { @cache.word(address) == @graph.word(address) }
+  }
+}
+
 pub spec fn Pause.main_share(self) -> Share {
   opaque
 
