@@ -28,6 +28,7 @@ pub fn kept_pages(decisions: [Decision]) -> BitSet {
 pub spec fn is_plan_of(pause: Pause, decisions: [Decision]) -> Bool {
   every page: Size {
     has_decided(decisions, page, :trace_here) == pause.kept_pages.has(page)
+      and (pause.cache.is_modified(page) or not pause.kept_pages.has(page))
       and has_decided(decisions, page, :send_back)
         == (pause.cache.is_modified(page) and not pause.kept_pages.has(page))
   }
@@ -103,6 +104,14 @@ pub proof fn the_pause_loses_nothing(
   }
 }
 
+// Whether each page is traced on the main computer, and stays modified, just if that was decided.
+pub spec fn are_carried_out(decisions: [Decision], pause: Pause, cache: Cache) -> Bool {
+  every decision in decisions {
+    pause.kept_pages.has(decision.page) == (decision.method is :trace_here)
+      and cache.is_modified(decision.page) == (decision.method is :trace_here)
+  }
+}
+
 pub spec fn are_full(pause: Pause, briefings: [Briefing]) -> Bool {
   every number: Size {
     if briefings.get(number) is some(briefing) {
@@ -122,6 +131,7 @@ pub fn prepare(
   // Each modified page is on its server's list of stale ones, or else all its changes go there.
   claim result.size == memory.servers.size, are_full(pause, result)
   claim is_cleaned(pause, memory.cache, memory.servers.size)
+  claim are_carried_out(decisions, pause, memory.cache)
   claim memory.layout == old memory.layout, memory.servers == old memory.servers
 
   layout = memory.layout
@@ -284,19 +294,24 @@ fn add(
 }
 
 fn clean(edit cache: Cache, decisions: [Decision]) {
-  claim cache.has_same_words(old cache)
-  claim every address: Address {
-    is_sent = has_decided(decisions, cache.layout.page_of(address), :send_back)
-    cache.has_changed(address) == ((old cache).has_changed(address) and not is_sent)
-  }
+  claim has_sent_back(cache, old cache, decisions)
 
   for _at, decision in decisions {
-    invariant cache.has_same_words(old cache)
-    invariant every address: Address {
-      is_sent = has_decided(decisions[.._at], cache.layout.page_of(address), :send_back)
-      cache.has_changed(address) == ((old cache).has_changed(address) and not is_sent)
-    }
+    invariant has_sent_back(cache, old cache, decisions[.._at])
 
     if decision.method is :send_back { cache.mark_clean(decision.page) }
   }
+}
+
+// Whether the pages that these decisions send back have become clean, and nothing else has changed.
+spec fn has_sent_back(cache: Cache, before: Cache, decisions: [Decision]) -> Bool {
+  cache.has_same_words(before)
+    and (every page: Size {
+      cache.is_modified(page)
+        == (before.is_modified(page) and not has_decided(decisions, page, :send_back))
+    })
+    and every address: Address {
+      is_sent = has_decided(decisions, cache.layout.page_of(address), :send_back)
+      cache.has_changed(address) == (before.has_changed(address) and not is_sent)
+    }
 }

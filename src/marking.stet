@@ -72,6 +72,9 @@ pub fn mark(
     result.has_marked(address) == (old memory).graph(roots).reaches(address)
   }
 
+  // Each modified page is handled as was decided.
+  claim briefings.are_carried_out(decisions, result.pause, memory.cache)
+
   // Marking ends only when no batch is in transit, and no server is able to send one.
   claim result.network.in_transit.is_empty()
   claim result.network.purses.all(purse => purse == 0)
@@ -80,6 +83,7 @@ pub fn mark(
   // The pause changes no data, and each page that it calls clean is up to date on its server.
   claim memory.loses_nothing(old memory), result.fits(memory)
 
+  // allow(slow-guard): the decisions are checked once in each pause.
   var marking = start(edit memory, roots, decisions, settings)
   spec (pause, cache) = (marking.pause, memory.cache)
   while not marking.network.is_repaid() {
@@ -112,6 +116,7 @@ fn start(
   require decisions.map(decision => decision.page) == memory.cache.modified_pages()
   proved require memory.is_coherent()
   claim briefings.has_begun(result.pause, old memory, memory, roots)
+  claim briefings.are_carried_out(decisions, result.pause, memory.cache)
   claim result.is_between_rounds(memory)
 
   layout = memory.layout

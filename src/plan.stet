@@ -27,13 +27,13 @@ spec fn Estimate.of(self, method: Method) -> Int {
   }
 }
 
+pub spec fn Decision.is_cheapest(self) -> Bool {
+  every other: Method { @estimate.of(@method) <= @estimate.of(other) }
+}
+
 pub fn decide(layout: Layout, cache: Cache) -> List<Decision> {
   claim result.map(decision => decision.page) == cache.modified_pages()
-  claim every decision in result {
-    every other: Method {
-      decision.estimate.of(decision.method) <= decision.estimate.of(other)
-    }
-  }
+  claim every decision in result { decision.is_cheapest() }
 
   cache.modified_pages().map(page => {
     estimate = estimate_page(layout, cache, page)

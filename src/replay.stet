@@ -82,6 +82,17 @@ pub fn Replay.pause(edit self) -> Outcome {
   claim result.survivors == @objects.size
   claim @heap.memory.loses_nothing(old @heap.memory)
 
+  // Each modified page is handled once, by a method whose estimate is no higher than the other's.
+  claim every page: Size {
+    result.decisions.map(decision => decision.page).count_of(page)
+      == Int((old @heap.memory.cache).is_modified(page))
+  }
+
+  claim every decision in result.decisions {
+    decision.is_cheapest()
+      and @heap.memory.cache.is_modified(decision.page) == (decision.method is :trace_here)
+  }
+
   @pauses += 1
   objects_before = @objects.size
   remote_pages = @remote_pages()
