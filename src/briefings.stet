@@ -1,5 +1,7 @@
 // Carries out the plan: tells each server which of its pages are stale, and brings the rest up to
 // date.
+part proofs/briefings
+
 import bitset { BitSet }
 import ./cache { Cache, Change }
 import ./layout {
@@ -40,32 +42,6 @@ pub spec fn is_pause_of(pause: Pause, memory: Memory, roots: [Address]) -> Bool 
     and identical(pause.cache, memory.cache)
 }
 
-pub proof fn the_plan_is_sound(
-  pause: Pause,
-  memory: Memory,
-  roots: [Address],
-  decisions: [Decision],
-) {
-  spec pages = decisions.map(decision => decision.page)
-
-  require is_pause_of(pause, memory, roots)
-  require every page: Size { pages.count_of(page) == Int(memory.cache.is_modified(page)) }
-  require every page: Size {
-    pause.kept_pages.has(page) == has_decided(decisions, page, :trace_here)
-  }
-
-  claim pause.is_sound(), is_plan_of(pause, decisions)
-  claim every number: Size {
-    if memory.servers.get(number) is some(words) { pause.allows(number, words, false) }
-  }
-
-  prove every j in 0..pages.size {
-    every i in 0..j { pages[i] != pages[j] }
-  }
-
-  prove every page: Size { pages.has(page) == memory.cache.is_modified(page) }
-}
-
 // Whether `memory` is what's left of `before` once the briefings have been made.
 pub spec fn has_begun(pause: Pause, before: Memory, memory: Memory, roots: [Address]) -> Bool {
   is_pause_of(pause, before, roots)
@@ -80,27 +56,6 @@ pub spec fn is_cleaned(pause: Pause, cache: Cache, servers: Int) -> Bool {
     was_changed = pause.cache.has_changed(address)
     cache.has_changed(address) == (was_changed and pause.is_kept(address))
       and (not was_changed or pause.graph.layout.home(address) < servers)
-  }
-}
-
-pub proof fn the_pause_loses_nothing(
-  pause: Pause,
-  before: Memory,
-  memory: Memory,
-  roots: [Address],
-) {
-  require has_begun(pause, before, memory, roots)
-  require every number: Size {
-    if memory.servers.get(number) is some(words) { pause.allows(number, words, true) }
-  }
-
-  claim memory.loses_nothing(before)
-
-  prove every address: Address { memory.cache.word(address) == before.cache.word(address) }
-  prove every address: Address {
-    memory.cache.has_changed(address) or memory.word_at_home(address) == before.word(address)
-  } by {
-    cases before.layout.home(address) < before.servers.size
   }
 }
 
@@ -202,23 +157,6 @@ spec fn covers(pause: Pause, server: Size, said: Briefing, done: [Decision]) -> 
         }
     }
   }
-}
-
-proof fn other_servers_are_covered(
-  pause: Pause,
-  server: Size,
-  said: Briefing,
-  done: [Decision],
-  next: Decision,
-) {
-  spec shape = pause.graph.layout
-
-  require covers(pause, server, said, done)
-  require every address: Address {
-    if shape.page_of(address) == next.page { shape.home(address) != server }
-  }
-
-  claim covers(pause, server, said, done + [next])
 }
 
 fn list_as_stale(edit briefing: Briefing, layout: Layout, start: Address) {

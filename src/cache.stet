@@ -1,4 +1,6 @@
 // The pages that the main computer has, and which of their words it has changed.
+part proofs/cache
+
 import ./layout { Address, Layout }
 
 pub type Capacity = Int where it >= 1
@@ -50,22 +52,6 @@ pub spec fn Cache.has_same_words(self, other: Cache) -> Bool {
 
 pub spec fn Cache.has_same_changes(self, other: Cache) -> Bool {
   @has_same_words(other) and @is_changed == other.is_changed
-}
-
-pub proof fn a_change_modifies_its_page(cache: Cache, address: Address) {
-  claim if cache.has_changed(address) { cache.is_modified(cache.layout.page_of(address)) }
-}
-
-pub proof fn no_two_words_share_an_offset(cache: Cache, a: Address, b: Address) {
-  claim if cache.offset_of(a) is some(offset) and cache.offset_of(b) == offset { a == b }
-}
-
-pub proof fn a_page_stays_whole(cache: Cache, a: Address, b: Address) {
-  spec shape = cache.layout
-  claim if cache.offset_of(a) is some(offset) { shape.within_page(offset) == shape.within_page(a) }
-  claim if cache.offset_of(a) is some(offset) and shape.page_of(a) == shape.page_of(b) {
-    cache.offset_of(b) == offset + (b - a)
-  }
 }
 
 pub fn Cache.new(layout: Layout, capacity: Capacity) -> Cache { Cache { layout, capacity } }

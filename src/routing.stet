@@ -2,6 +2,8 @@
 //
 // A link goes to the home of its target. Only that server is told which of its pages are stale, so
 // it's the one that passes links to those on to the main computer.
+part proofs/routing
+
 import ./layout { Address, Layout, a_link_arrives_unchanged }
 import ./marker { Marker }
 import ./message { Message, meaning_of }
@@ -39,40 +41,6 @@ pub spec fn are_sent(batches: [Batch], before: [Envelope], mail: [Envelope]) -> 
       sent.to == batch.to
         and (said.offsets.size != said.words.size or meaning_of(sent.body) == said)
     }
-}
-
-pub proof fn sending_finishes_the_work(
-  pause: Pause,
-  sender: Machine,
-  was: Marker,
-  marker: Marker,
-  leaving: [u32],
-  batches: [Batch],
-  before: [Envelope],
-  mail: [Envelope],
-) {
-  spec shape = pause.graph.layout
-
-  require marker.share.graph == pause.graph, marker.has_traced(was, leaving)
-  require are_for(shape, batches, sender, leaving), are_sent(batches, before, mail)
-
-  claim has_worked(pause, sender, was, marker, before, mail)
-
-  prove every at, batch in batches {
-    every address: Address {
-      carries(shape, mail[before.size + at], address) == batch.has(shape, address)
-    }
-  }
-
-  prove every address in leaving { pause.graph.reaches(address) } by {
-    prove marker.has_seen(address)
-  }
-
-  prove every at in before.size..mail.size { is_truthful(pause, mail[at]) } by {
-    prove meaning_of(mail[at].body) == batches[at - before.size].message.meaning()
-  }
-
-  prove every address in leaving { is_sent(shape, mail, sender, address) }
 }
 
 // Returns the batch for the main computer first, if there is one, and then the servers' in order.
