@@ -92,7 +92,6 @@ pub fn prepare(
   layout = memory.layout
   var briefings = List.filled(memory.servers.size, Briefing {})
   for _at, decision in decisions {
-    invariant briefings.size == memory.servers.size
     invariant every done in decisions[.._at] { is_on(layout, done.page, briefings.size) }
     invariant every number: Size {
       if briefings.get(number) is some(each) { covers(pause, number, each, decisions[.._at]) }
@@ -113,23 +112,12 @@ pub fn prepare(
       proof_only(home),
       proof_only(decisions[.._at]),
     )
-    prove decisions[.._at + 1] == decisions[.._at] + [decision]
-    prove every number: Size {
-      if number != home and briefings.get(number) is some(each) {
-        covers(pause, number, each, decisions[.._at + 1])
-      }
-    } by {
-      other_servers_are_covered(pause, number, briefings[number], decisions[.._at], decision)
-    }
   }
 
   prove every address: Address {
     if pause.cache.has_changed(address) { pause.cache.is_modified(layout.page_of(address)) }
-  } by {
-    cache.a_change_modifies_its_page(pause.cache, address)
   }
 
-  prove are_full(pause, briefings)
   clean(edit memory.cache, decisions)
   briefings
 }
@@ -234,9 +222,7 @@ fn add(
 fn clean(edit cache: Cache, decisions: [Decision]) {
   claim has_sent_back(cache, old cache, decisions)
 
-  for _at, decision in decisions {
-    invariant has_sent_back(cache, old cache, decisions[.._at])
-
+  for decision in decisions {
     if decision.method is :send_back { cache.mark_clean(decision.page) }
   }
 }

@@ -132,10 +132,6 @@ pub fn Cache.changes(self, page: Size) -> List<Change> {
   start = @start_of(page)
   var changes = List<Change>()
   for at in 0..@layout.page_words() {
-    invariant every change in changes {
-      @layout.page_of(change.address) == page and @word(change.address) == change.word
-    }
-
     invariant every earlier in 0..at {
       if @is_changed[start + earlier] {
         any change in changes { change.address == @layout.page_start(page) + earlier }

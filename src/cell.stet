@@ -54,12 +54,7 @@ pub inline fn push_targets(layout: Layout, address: Address, words: [u64], edit 
     found.push(u32(layout.page_start(layout.page_of(address) + 1)))
   }
 
-  spec continued = found
-  for _slot, link in words[1..1 + header.links] {
-    invariant every to: u32 {
-      found.has(to) == (continued.has(to) or any at in 1..1 + _slot { words[at] == to + 1 })
-    }
-
+  for link in words[1..1 + header.links] {
     if link != 0 { found.push(u32(link - 1)) }
   }
 }

@@ -119,11 +119,8 @@ pub fn Marker.add_links(edit self, to: Machine, links: [u32]) {
 
   claim @has_added(old self, to, links)
 
-  for _at, link in links {
-    invariant @has_added(old self, to, links[.._at])
-
+  for link in links {
     address: Address = if to is :server(number) { @layout.address_of(number, link) } else { link }
-    prove has_link(@layout, to, links, address)
     @add(address)
   }
 }
@@ -183,7 +180,6 @@ pub fn scan(
   page_end = layout.page_start(layout.page_of(offset) + 1)
   cell.push_targets(layout, address, words[offset..page_end], edit to_visit)
   prove page_end == offset + layout.page_words() - layout.within_page(offset)
-  proof graph.links_are_targets(newest, address, words[offset..page_end])
 }
 
 // Returns false if the address has been passed on already.

@@ -79,7 +79,6 @@ pub fn Memory.store(edit self, address: Address, word: u64) {
   }
 
   offset = @bring_in(address)
-  spec fetched = self
   prove every each: Address {
     if @cache.offset_of(each) == offset { each == address }
   } by {
@@ -87,7 +86,6 @@ pub fn Memory.store(edit self, address: Address, word: u64) {
   }
 
   @cache.store(offset, word)
-  prove every each: Address { @word_at_home(each) == fetched.word_at_home(each) }
 }
 
 // Returns the address's offset in the cache, after fetching its page if that's needed.

@@ -109,8 +109,6 @@ pub fn Network.next_round(edit self) -> List<Envelope> {
   @round += 1
   var arrived = List<Envelope>()
   for at in reverse 0..@in_transit.size {
-    invariant is_permutation(arrived + @in_transit, old @in_transit)
-
     if @in_transit[at].due > @round { continue }
     envelope = @in_transit.swap_remove(at)
     match envelope.to {

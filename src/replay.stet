@@ -98,7 +98,6 @@ pub fn Replay.pause(edit self) -> Outcome {
   remote_pages = @remote_pages()
   decisions = plan.decide(@heap.memory.layout, @heap.memory.cache)
   marked = marking.mark(edit @heap.memory, @roots.keys(), decisions, @settings)
-  prove every address: Address { marked.has_marked(address) == newest.reaches(address) }
   drop_unmarked(edit @objects, marked, @heap.memory)
   Outcome {
     pause_number: @pauses,

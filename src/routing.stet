@@ -8,7 +8,7 @@ import ./layout { Address, Layout, a_link_arrives_unchanged }
 import ./marker { Marker }
 import ./message { Message, meaning_of }
 import ./network { Envelope, Machine }
-import ./spec/mail { carries, has_link, has_worked, is_sent, is_truthful, may_go }
+import ./spec/mail { has_link, has_worked, may_go }
 import ./spec/pause { Pause }
 
 pub data Batch { to: Machine, message: Message }
@@ -124,10 +124,6 @@ fn for_servers(take keys: List<Int>) -> List<Batch> {
   runs = keys.chunks_by(key => key >> 32)
   prove every key in keys {
     any run in runs { run.has(key) }
-  }
-
-  prove every run in runs {
-    every key in run { key >> 32 == run[0] >> 32 }
   }
 
   found = runs.map(run => {

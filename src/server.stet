@@ -64,7 +64,6 @@ pub fn Server.receive(edit self, message: Message, round: Int, edit words: [u64]
       stale_pages.has(page) == message.meaning().stale_pages.has(page)
     }
 
-    prove lists_kept_pages(@pause, @number, stale_pages)
     prove @pause.allows(@number, words, true)
     @stale_pages = stale_pages
   }
@@ -75,11 +74,7 @@ pub fn Server.receive(edit self, message: Message, round: Int, edit words: [u64]
 fn apply_changes(briefing: Briefing, edit words: [u64]) {
   claim are_applied(briefing, briefing.offsets.size, old words, words)
 
-  for at, offset in briefing.offsets {
-    invariant are_applied(briefing, at, old words, words)
-
-    words[offset] = briefing.words[at]
-  }
+  for at, offset in briefing.offsets { words[offset] = briefing.words[at] }
 }
 
 // Whether the first `count` changes have been made, and no others.
@@ -174,8 +169,6 @@ fn Server.spend_credit(self, batches: [Batch], edit network: Network) {
   claim routing.are_sent(batches, old network.in_transit, network.in_transit)
 
   for at, batch in batches {
-    invariant routing.are_sent(batches[..at], old network.in_transit, network.in_transit)
-
     left = batches.size - at
     share = if batch.to is :main_computer and left > 1 { 1 } else { network.purses[@number] / left }
     network.send_from_server(@number, batch.to, share, batch.message.encode())

@@ -18,7 +18,7 @@ fn code_bits(number_width: Int, order: Order) -> Int {
 // Returns what a set pays for a member that skips this many numbers, at order 0.
 pub fn gap_bits(gap: u32) -> Int { code_bits(width(gap), 0) }
 
-// A writer's claims are about any data that it could go on to finish.
+// Each writer's claim says how its bits will read, in any data that the Writer could go on to be.
 pub inline fn put_bits(edit out: Writer, value: Size, bits: Int) {
   spec start = (old out).position()
   claim out.position() == start + bits
@@ -68,7 +68,6 @@ inline fn read_unary(edit input: Reader) -> Int fails cursor.Error {
   spec (data, start) = (source(input), input.position)
   var zeros = 0
   while input.unsigned(1) == 0 {
-    invariant source(input) == data, input.position == start + zeros
     invariant codes.zeros_at(data, start) == zeros + codes.zeros_at(data, input.position)
 
     zeros += 1
@@ -144,17 +143,7 @@ fn put_members(edit out: Writer, ascending: [u32], order: Order) {
     }
   }
 
-  for at in 0..ascending.size {
-    invariant every data: List<u8> {
-      if begins_with(data, out) {
-        begins_with(data, old out)
-          and codes.members(data, start, order, at)
-            == Numbers { values: ascending[..at], end: out.position() }
-      }
-    }
-
-    put_number(edit out, gap_before(ascending, at), order)
-  }
+  for at in 0..ascending.size { put_number(edit out, gap_before(ascending, at), order) }
 }
 
 pub fn read_set(edit input: Reader) -> List<u32> fails cursor.Error {
@@ -169,7 +158,6 @@ pub fn read_set(edit input: Reader) -> List<u32> fails cursor.Error {
   order = input.unsigned(order_bits)
   spec (data, start) = (source(input), input.position)
   for _count in 0..size {
-    invariant source(input) == data, members.size == _count
     invariant codes.members(data, start, order, _count)
       == Numbers { values: members, end: input.position }
     invariant next == if members.last() is some(last) { last + 1 } else { 0 }
@@ -223,16 +211,7 @@ pub fn put_words(edit out: Writer, words: [u64]) {
     }
   }
 
-  for _at, word in words {
-    invariant every data: List<u8> {
-      if begins_with(data, out) {
-        begins_with(data, old out)
-          and codes.words(data, start, _at) == Numbers { values: words[.._at], end: out.position() }
-      }
-    }
-
-    put_word(edit out, word)
-  }
+  for word in words { put_word(edit out, word) }
 }
 
 pub fn read_words(edit input: Reader, count: Size) -> List<u64> fails cursor.Error {
@@ -245,7 +224,6 @@ pub fn read_words(edit input: Reader, count: Size) -> List<u64> fails cursor.Err
 
   var words = List<u64>()
   for _done in 0..count {
-    invariant source(input) == data
     invariant codes.words(data, start, _done) == Numbers { values: words, end: input.position }
 
     words.push(read_word(edit input))

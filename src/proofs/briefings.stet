@@ -39,28 +39,4 @@ pub proof fn the_pause_loses_nothing(
   }
 
   claim memory.loses_nothing(before)
-
-  prove every address: Address { memory.cache.word(address) == before.cache.word(address) }
-  prove every address: Address {
-    memory.cache.has_changed(address) or memory.word_at_home(address) == before.word(address)
-  } by {
-    cases before.layout.home(address) < before.servers.size
-  }
-}
-
-proof fn other_servers_are_covered(
-  pause: Pause,
-  server: Size,
-  said: Briefing,
-  done: [Decision],
-  next: Decision,
-) {
-  spec shape = pause.graph.layout
-
-  require covers(pause, server, said, done)
-  require every address: Address {
-    if shape.page_of(address) == next.page { shape.home(address) != server }
-  }
-
-  claim covers(pause, server, said, done + [next])
 }

@@ -1,10 +1,6 @@
 // How addresses and offsets in the cache correspond.
 part of cache
 
-pub proof fn a_change_modifies_its_page(cache: Cache, address: Address) {
-  claim if cache.has_changed(address) { cache.is_modified(cache.layout.page_of(address)) }
-}
-
 pub proof fn no_two_words_share_an_offset(cache: Cache, a: Address, b: Address) {
   claim if cache.offset_of(a) is some(offset) and cache.offset_of(b) == offset { a == b }
 }

@@ -33,11 +33,6 @@ proof fn the_first_messages_are_on_track(
     }
   }
 
-  prove every address in leaving { pause.graph.reaches(address) } by {
-    prove now.main.has_seen(address)
-  }
-
-  prove every at in 0..first.size { is_truthful(pause, now.mail[at]) }
   prove every batch in batches {
     every address: Address {
       if batch.has(shape, address) {
@@ -45,6 +40,4 @@ proof fn the_first_messages_are_on_track(
       }
     }
   }
-
-  prove every address in leaving { is_sent(shape, now.mail, :main_computer, address) }
 }

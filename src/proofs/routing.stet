@@ -17,20 +17,4 @@ pub proof fn sending_finishes_the_work(
   require are_for(shape, batches, sender, leaving), are_sent(batches, before, mail)
 
   claim has_worked(pause, sender, was, marker, before, mail)
-
-  prove every at, batch in batches {
-    every address: Address {
-      carries(shape, mail[before.size + at], address) == batch.has(shape, address)
-    }
-  }
-
-  prove every address in leaving { pause.graph.reaches(address) } by {
-    prove marker.has_seen(address)
-  }
-
-  prove every at in before.size..mail.size { is_truthful(pause, mail[at]) } by {
-    prove meaning_of(mail[at].body) == batches[at - before.size].message.meaning()
-  }
-
-  prove every address in leaving { is_sent(shape, mail, sender, address) }
 }

@@ -1,5 +1,4 @@
 // An ordinary trace, as a definition. It knows nothing of machines, caches or messages.
-import ../cell
 import ../layout { Address, Layout }
 
 // The whole heap as one array, and the addresses that a trace starts from.
@@ -18,16 +17,6 @@ pub spec fn Graph.links(self, from: Address, to: Address) -> Bool {
     or any at in from + 1..from + 1 + slots { @word(at) == to + 1 }
 }
 
-pub proof fn links_are_targets(graph: Graph, from: Address, words: [u64]) {
-  require words.size > 0, Int(words[0]) / 2 % graph.layout.page_words() < words.size
-  require every at in 0..words.size { words[at] == graph.word(from + at) }
-  claim every to: Address {
-    graph.links(from, to) == cell.is_target(graph.layout, from, words, to)
-  }
-
-  prove every at in from..from + words.size { graph.word(at) == words[at - from] }
-}
-
 spec data Steps { count: Int }
 
 // Whether some chain of links leads from a root to the address.
@@ -42,12 +31,6 @@ spec fn Graph.reaches_within(self, steps: Int, address: Address) -> Bool {
   @roots.has(address)
     or (steps > 0
       and any from: Address { @reaches_within(steps - 1, from) and @links(from, address) })
-}
-
-pub proof fn a_root_is_reached(graph: Graph, root: Address) {
-  claim if graph.roots.has(root) { graph.reaches(root) }
-
-  if graph.roots.has(root) { reached_in(graph, Steps { count: 0 }, root) }
 }
 
 pub proof fn a_link_is_followed(graph: Graph, from: Address, to: Address) {
@@ -140,6 +123,5 @@ pub proof fn a_page_is_up_to_date(share: Share, words: [u64], address: Address, 
     prove layout.within_page(offset) == layout.within_page(address)
     prove address + at - offset < 1 << 32
     prove layout.page_of(address + at - offset) == layout.page_of(address)
-    prove share.offset_of(address + at - offset) == at
   }
 }

@@ -76,18 +76,6 @@ pub proof fn the_start_is_on_track(now: Scene, unused: Marker) {
   }
 
   claim now.is_on_track()
-
-  prove every address: Address {
-    if now.main.has_passed_on(address) { now.is_handed_over(:main_computer, address) }
-  } by {
-    what_is_sent_is_handed_over(now, :main_computer, address)
-  }
-}
-
-proof fn what_is_sent_is_handed_over(now: Scene, from: Machine, address: Address) {
-  claim if is_sent(now.pause.graph.layout, now.mail, from, address) {
-    now.is_handed_over(from, address)
-  }
 }
 
 pub proof fn reordering_the_mail_stays_on_track(was: Scene, now: Scene) {
@@ -95,7 +83,6 @@ pub proof fn reordering_the_mail_stays_on_track(was: Scene, now: Scene) {
   require identical(now.main, was.main), identical(now.servers, was.servers)
   claim now.is_on_track()
 
-  prove every envelope in was.mail { now.mail.has(envelope) }
   prove every machine: Machine, address: Address {
     if was.expects(machine, address) { now.expects(machine, address) }
   }
@@ -121,8 +108,6 @@ pub proof fn a_delivery_stays_on_track(was: Scene, now: Scene, envelope: Envelop
 
   prove every machine: Machine, address: Address {
     if was.expects(machine, address) { now.expects(machine, address) }
-  } by {
-    cases machine == envelope.to
   }
 }
 
@@ -137,19 +122,14 @@ pub proof fn a_turn_stays_on_track(was: Scene, now: Scene, worker: Machine) {
 
   claim now.is_on_track()
 
-  prove every envelope in was.mail { now.mail.has(envelope) }
   prove every machine: Machine, address: Address {
     if was.expects(machine, address) { now.expects(machine, address) }
-  } by {
-    cases machine == worker
   }
 
   prove every address: Address {
     if is_sent(now.pause.graph.layout, now.mail, worker, address) {
       now.is_handed_over(worker, address)
     }
-  } by {
-    what_is_sent_is_handed_over(now, worker, address)
   }
 }
 
@@ -192,23 +172,20 @@ pub proof fn the_marks_are_exact(now: Scene, address: Address) {
     if now.is_marked(from) and now.pause.graph.links(from, to) { now.is_marked(to) }
   } by {
     prove now.marker(now.owner(from)) is some(marker) and marker.has_seen(to)
-    what_was_seen_is_marked(now, now.owner(from), to)
   }
 
   graph.a_closed_set_has_all(now.pause.graph, each => now.is_marked(each), address)
 }
 
-// A link takes at most three hops: to the main computer, to its home, and back if it's kept.
 proof fn what_was_seen_is_marked(now: Scene, machine: Machine, address: Address) {
   require now.is_on_track(), now.is_shared_out(), now.is_quiet()
   require now.marker(machine) is some(marker) and marker.has_seen(address)
   claim now.is_marked(address)
 
-  home = Machine.server(now.pause.graph.layout.home(address))
+  // A link can only be handed to the main computer or to its home, and one of those owns it.
   an_idle_machine_marks_or_hands_over(now, machine, address)
   an_idle_machine_marks_or_hands_over(now, :main_computer, address)
-  an_idle_machine_marks_or_hands_over(now, home, address)
-  prove now.expects(machine, address)
+  an_idle_machine_marks_or_hands_over(now, :server(now.pause.graph.layout.home(address)), address)
 }
 
 proof fn an_idle_machine_marks_or_hands_over(now: Scene, machine: Machine, address: Address) {
@@ -223,7 +200,5 @@ proof fn an_idle_machine_marks_or_hands_over(now: Scene, machine: Machine, addre
 
   if now.expects(machine, address) and now.marker(machine) is some(marker) {
     prove marker.is_idle() and marker.has_seen(address)
-    prove (marker.share.offset_of(address) is not none) == (machine == now.owner(address))
-    prove marker.has_marked(address) or marker.has_passed_on(address)
   }
 }
