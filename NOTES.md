@@ -5,6 +5,9 @@
   that changed are sent. With whole pages, tracing on the main computer would nearly always win.
 - **What is "everything"?** Every page that the main computer doesn't have, once each, with no
   charge for asking. That is the least that fetching everything could cost.
+- **Should an estimate count packet headers?** It doesn't, since the main computer can't tell
+  whether a page's links will need messages of their own. So a page with few changes is sometimes
+  traced here when sending it back would have saved a few hundred bytes of headers.
 - **Should a collection also sweep?** The spec stops at marking, so space is never reused.
 
 ## Rules that must always hold

@@ -73,21 +73,42 @@ The simulator holds the whole heap in memory. A historian with 100,000 tags (25 
 1.9 GB heap) took 14 seconds and 2.8 GB, and marking sent under 0.5% of what fetching would.
 
 ## What's proved
-- Marking ends only when no batch is in transit, and no server has credit to send another.
-- A server's marking loop scans nothing before its briefing, and no page on its list of stale ones.
-  That the list is complete, and that the pages sent back are up to date, is only tested.
-- The plan gives each modified page a method whose estimate is no higher than the other's. Finding
-  those pages, working out the estimates and carrying out the plan are only tested.
-- A link's address is the same after it's turned into an offset on its server and back.
+The proofs cover every layout, cache size, delay and loan of credit. They say what's true when a
+step finishes, and not that it finishes or that it never panics.
+
+- **The survivors are exactly those of an ordinary trace of the newest data** (`Replay.pause` and
+  `marking.mark`). The proof goes from the words in memory, through the bytes of each message, to
+  the list of objects that are kept. [src/spec/graph.stet](src/spec/graph.stet) defines that trace
+  on the heap's words, so the proof stops there. That `new`, `link`, `unlink` and `write` store the
+  right words, and that `root` and `unroot` keep the right roots, is only tested.
+- **No machine scans old data** (`marker.scan`). Each modified page is either on its server's list
+  of stale pages, or has all of its changes in the briefing (`briefings.prepare`). A server scans
+  nothing before its briefing, and no page on that list.
+- **Each modified page is handled once, by a method whose estimate is no higher than the other's**
+  (`Replay.pause`). That holds for any estimates. How good they are is only tested.
+- **Marking ends only when it's done** (`marking.mark`). No message is in transit, no server has
+  credit to send one, every server has had its briefing, and no machine has a link left to trace.
+- **Paging never loses a write** (`Memory.load` and `Memory.store`). A load gives the newest value,
+  and a store changes just its own word, whatever is evicted. A pause changes no word.
+- A message that's decoded says what was encoded (`Message.encode` and `message.decode`), and a
+  marking loop hands each link over for sending only once (`Marker.trace`).
+
+[src/spec/scene.stet](src/spec/scene.stet) has the argument that ties the machines together.
 
 ## What's only tested
-- The survivors are those of an ordinary trace of the newest data, and marking does end. That's
-  tried on random heaps with poisoned stale pages, reordered messages and scarce credit, and on a
-  historian with 1.5 million objects.
-- Paging loses no write, messages read back as they were written, and all their bytes are counted.
-- No machine sends a link twice in a pause, even when it's short of credit.
-- The table above. On a historian with 500 tags, on one server and on four, choosing for each page
-  sends less than either method would alone.
-- The estimates, against the bytes that a page really adds to a pause's messages.
+- The survivors are those of a trace of the workload's own objects and links, and marking does end.
+  That's tried on random heaps with poisoned stale pages, reordered messages and scarce credit, and
+  on a historian with 1.5 million objects.
+- In the messages of a whole pause, no machine sends a link twice, even when it's short of credit.
+  All of their bytes are counted.
+- The estimates, against the bytes that a page really adds to a pause, without the overhead.
+  - For one modified page, sending it back costs within two bytes of its estimate. Tracing it here
+    costs from half to all of its estimate if its links are a page apart, and a twelfth of it for 60
+    neighboring objects.
+  - On a historian with 200 tags, the other method would save at most 20 bytes on any page.
+- On a historian with 500 tags, on one server and on four, choosing for each page sends less than
+  either method would alone.
+- The table above, the cost of fetching everything, reading a workload, and the report's wording.
 
-Indexes and arithmetic that aren't proved safe are checked at run time.
+Indexes and arithmetic that aren't proved safe are checked at run time. So is that a message can be
+decoded, that its links are ascending, and that a page is clean before it's evicted.
