@@ -20,6 +20,7 @@ fn Rig.new(loan: Int) -> Rig {
     0,
   ]
 
+  // Only proofs look at the pause, so any will do here.
   spec empty = Memory.new(three_servers, 1)
   spec pause = Pause { graph: empty.graph([]), cache: empty.cache, kept_pages: BitSet.new() }
   server = Server.new(three_servers, 0, proof_only(pause))
