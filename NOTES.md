@@ -5,9 +5,16 @@
   that changed are sent. With whole pages, tracing on the main computer would nearly always win.
 - **What is "everything"?** Every page that the main computer doesn't have, once each, with no
   charge for asking. That is the least that fetching everything could cost.
-- **Should an estimate count packet headers?** It doesn't, since the main computer can't tell
-  whether a page's links will need messages of their own. So a page with few changes is sometimes
-  traced here when sending it back would have saved a few hundred bytes of headers.
+- **Should the estimate for tracing here be cautious?** It charges two bytes a link and no packet
+  headers, since the main computer can't see what links to a page, or whether those links will come
+  one at a time. So the chosen method can cost many times what the other would. With one server:
+  - A list of 40,000 objects that alternates between modified and unmodified pages sends 2,867,192
+    bytes, which is 4.4 times what fetching everything would. Sending the pages back takes 177,762.
+  - 20,000 chained rows that an index also links to send 7,708 bytes. Sending back takes 1,653.
+
+  The alternative is to charge 70 bytes, a whole message, for each link that tracing here adds. That
+  mends both cases, but the default historian then sends 30% to 75% more, which is worse than
+  tracing every page here. The spec is about a historian, so the estimate suits that.
 - **Should a collection also sweep?** The spec stops at marking, so space is never reused.
 
 ## Rules that must always hold

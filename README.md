@@ -66,8 +66,10 @@ bounds it. These are its three pauses, with the other options left alone:
 | 200 | 4 | 0.81% | 1.08% | 0.63% |
 | 100 | 4 | nothing to fetch | 0.71% | 0.71% |
 
-The estimates leave out the overhead, and charge two bytes for a link that may take as little as a
-bit. So the method that's chosen isn't always the one that would have been cheaper.
+The estimates leave out the overhead, guess how many links lead into a page, and charge two bytes
+for a link that may take as little as a bit. So the method that's chosen isn't always the cheaper
+one, and nothing bounds the loss. On a list that goes in and out of modified pages, it sends 16
+times what the other would. [NOTES.md](NOTES.md) has the figures.
 
 The simulator holds the whole heap in memory. A historian with 100,000 tags (25 million steps and a
 1.9 GB heap) took 14 seconds and 2.8 GB, and marking sent under 0.5% of what fetching would.
@@ -105,9 +107,10 @@ step finishes, and not that it finishes or that it never panics.
   - For one modified page, sending it back costs within two bytes of its estimate. Tracing it here
     costs from half to all of its estimate if its links are a page apart, and a twelfth of it for 60
     neighboring objects.
-  - On a historian with 200 tags, the other method would save at most 20 bytes on any page.
+  - On a historian with 200 tags, a 48-page cache and 4-page stripes, the other method would save
+    at most 20 bytes on any page.
 - On a historian with 500 tags, on one server and on four, choosing for each page sends less than
-  either method would alone.
+  either method would alone. On the two heaps in NOTES.md, it sends far more than sending back.
 - The table above, the cost of fetching everything, reading a workload, and the report's wording.
 
 Indexes and arithmetic that aren't proved safe are checked at run time. So is that a message can be

@@ -6,12 +6,16 @@ fn small_replay(cache_pages: Capacity) -> Replay {
   Replay.new(Layout { servers: 2, page_shift: 3, stripe_shift: 3 }, cache_pages, Settings {})
 }
 
-// Plays steps that are separated by semicolons, and then pauses.
-fn Replay.play(edit self, steps: Str) -> Outcome {
+// The steps are separated by semicolons.
+fn Replay.take_steps(edit self, steps: Str) {
   for line in steps.split(';') {
     if workload.parse(line) is some(step) { _ = @apply(step) }
   }
+}
 
+// Takes the steps, and then pauses.
+fn Replay.play(edit self, steps: Str) -> Outcome {
+  @take_steps(steps)
   @pause()
 }
 
@@ -165,4 +169,48 @@ test "on a historian, each page's estimates foretell what the other method would
 
     _ = replay.pause()
   })
+}
+
+// Returns a heap on one server, on which these steps have been played and their pages written back.
+fn settled(steps: Str) -> Replay {
+  var replay = Replay.new(Layout { servers: 1, page_shift: 9, stripe_shift: 13 }, 256, Settings {})
+  _ = replay.play("{steps}; new filler 0 2000000; read filler")
+  replay
+}
+
+fn for_each_number(count: Size, steps: fn(Size) -> Text) -> Text {
+  List.filled_by(count, steps).join(";")
+}
+
+// This test and the next measure the two cases in NOTES.md's open question about the estimates.
+test "the estimates miss the headers of a list that goes in and out of modified pages" {
+  count = 20_000
+  var replay = settled(
+    [
+      for_each_number(count, at => "new cold{at} 1 16"),
+      for_each_number(count, at => "new hot{at} 1 16; link cold{at} 0 hot{at}"),
+      for_each_number(count - 1, at => "link hot{at} 0 cold{at + 1}"),
+      "root cold0",
+    ].join(";")
+  )
+  replay.take_steps(for_each_number(count, at => "write hot{at} 0 8"))
+
+  expect replay.bytes_if_all(:send_back) == 177_762
+  outcome = replay.pause()
+  expect outcome.traffic.bytes() == 2_867_192 and outcome.fetch_bytes == 648_960
+}
+
+test "the estimates miss links from outside to objects that their own page also links to" {
+  count = 20_000
+  var replay = settled(
+    [
+      "new index {count} 0; root index",
+      for_each_number(count, at => "new row{at} 1 16; link index {at} row{at}"),
+      for_each_number(count - 1, at => "link row{at + 1} 0 row{at}"),
+    ].join(";")
+  )
+  replay.take_steps(for_each_number(count.ceil_div(128), at => "write row{128 * at} 0 8"))
+
+  expect replay.bytes_if_all(:send_back) == 1653
+  expect replay.pause().traffic.bytes() == 7708
 }
