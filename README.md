@@ -91,7 +91,7 @@ step finishes, and not that it finishes or that it never panics.
 - **Marking ends only when it's done** (`marking.mark`). No message is in transit, no server has
   credit to send one, every server has had its briefing, and no machine has a link left to trace.
 - **Paging never loses a write** (`Memory.load` and `Memory.store`). A load gives the newest value,
-  and a store changes just its own word, whatever is evicted. A pause changes no word.
+  and a store changes just its own word, whatever is evicted. A pause changes no word and no root.
 - A message that's decoded says what was encoded (`Message.encode` and `message.decode`), and a
   marking loop hands each link over for sending only once (`Marker.trace`).
 

@@ -80,7 +80,9 @@ pub fn Replay.pause(edit self) -> Outcome {
   claim every name, object in old @objects { @objects.has(name) == newest.reaches(object.address) }
   claim every name, object in @objects { (old @objects).get(name) == object }
   claim result.survivors == @objects.size
-  claim @heap.memory.loses_nothing(old @heap.memory)
+
+  // The next pause starts from the same data and the same roots.
+  claim @heap.memory.loses_nothing(old @heap.memory), @roots == old @roots
 
   // Each modified page is handled once, by a method whose estimate is no higher than the other's.
   claim every page: Size {
