@@ -54,16 +54,23 @@ type Move =
   | make(Name)
   | link(Name, Slot, Name)
   | unlink(Name, Slot)
+  | write(Name, offset: Slot)
   | touch(Name)
   | root(Name)
   | unroot(Name)
   | pause
 
+fn Name.data_bytes(self) -> Int { 8 * Int(self) }
+
 fn Move.line(self) -> Text {
   match self {
-    :make(name) => "new {name.name} 9 {8 * Int(name)}"
+    :make(name) => "new {name.name} 9 {name.data_bytes()}"
     :link(name, slot, target) => "link {name.name} {slot} {target.name}"
     :unlink(name, slot) => "unlink {name.name} {slot}"
+    :write(name, wanted) => {
+      offset = min(wanted, name.data_bytes())
+      "write {name.name} {offset} {name.data_bytes() - offset}"
+    }
     :touch(name) => "read {name.name}"
     :root(name) => "root {name.name}"
     :unroot(name) => "unroot {name.name}"
@@ -79,7 +86,7 @@ fn Model.apply(edit self, move: Move) -> Bool {
     :make(name) if not @slots.has(name) => @slots[name] = [none; 9]
     :link(name, slot, to) if @slots.has(name) and @slots.has(to) => @slots[name][slot] = to
     :unlink(name, slot) if @slots.has(name) => @slots[name][slot] = none
-    :touch(name) if @slots.has(name) => {}
+    :write(name, _) | :touch(name) if @slots.has(name) => {}
     :root(name) if @slots.has(name) => @roots.add(name)
     :unroot(name) if @slots.has(name) => @roots.swap_remove(name)
     :pause => {
@@ -97,9 +104,18 @@ fn Model.apply(edit self, move: Move) -> Bool {
 }
 
 type SmallCapacity = Int where 1 <= it <= 12
+type Few = Int where 1 <= it <= 5
 
-test "a workload agrees with a plain graph" (moves: List<Move>, cache_pages: SmallCapacity) {
-  var replay = small_replay(cache_pages), model = Model {}
+// An object takes up to 13 of the smallest pages, and several objects share one of the largest.
+data SmallMachine { servers: Few, page_shift: Few, cache_pages: SmallCapacity }
+
+fn SmallMachine.replay(self) -> Replay {
+  shape = Layout { servers: @servers, page_shift: @page_shift, stripe_shift: @page_shift }
+  Replay.new(shape, @cache_pages, Settings {})
+}
+
+test "a workload agrees with a plain graph" (moves: List<Move>, machine: SmallMachine) {
+  var replay = machine.replay(), model = Model {}
   for move in Name.all.map(name => Move.make(name)) + [Move.root(:a)] + moves + [Move.pause] {
     line = move.line()
     step = workload.parse(line) else panic("a move is a step")
