@@ -39,4 +39,6 @@
 - Marks stay on the machine that made them, so listing the survivors costs no traffic.
 - Fetching everything leaves out pages on which an earlier pause left no object.
 - A server that holds no page yet takes no part in a pause.
+- An idle server waits for eight times `--max-delay` before it repays its credit, and the report's
+  rounds include that wait.
 - The same workload and options always give the same report.

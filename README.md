@@ -111,7 +111,8 @@ step finishes, and not that it finishes or that it never panics.
     at most 20 bytes on any page.
 - On a historian with 500 tags, on one server and on four, choosing for each page sends less than
   either method would alone. On the two heaps in NOTES.md, it sends far more than sending back.
-- The table above, the cost of fetching everything, reading a workload, and the report's wording.
+- The table above, the cost of fetching everything, reading a workload and the options, and the
+  report's wording.
 
 Indexes and arithmetic that aren't proved safe are checked at run time. So is that a message can be
 decoded, that its links are ascending, and that a page is clean before it's evicted.
