@@ -15,7 +15,11 @@
   The alternative is to charge 70 bytes, a whole message, for each link that tracing here adds. That
   mends both cases, but the default historian then sends 30% to 75% more, which is worse than
   tracing every page here. The spec is about a historian, so the estimate suits that.
-- **Should a collection also sweep?** The spec stops at marking, so space is never reused.
+- **Should a collection also sweep?** The spec stops at marking, so space is never reused. A year
+  of the default historian takes 4.6 GB, though only about 40 MB of its pages are in use.
+- **Does a tiny cache of huge pages have to be quick to simulate?** It isn't (README.md has times),
+  since each miss really copies the page. Avoiding that means a cache that shares its server's copy,
+  and then a stale page would no longer be a separate copy that the tests can poison.
 
 ## Rules that must always hold
 1. The survivors are exactly the objects that an ordinary trace of the newest data would reach.

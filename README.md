@@ -73,6 +73,8 @@ times what the other would. [NOTES.md](NOTES.md) has the figures.
 
 The simulator holds the whole heap in memory. A historian with 100,000 tags (25 million steps and a
 1.9 GB heap) took 14 seconds and 2.8 GB, and marking sent under 0.5% of what fetching would.
+It also copies a whole page on every cache miss, so a tiny cache of huge pages is slow. With 2 MiB
+pages, the default historian took about a second with `--cache-pages 4`, and 105 seconds with 1.
 
 ## What's proved
 The proofs cover every layout, cache size, delay and loan of credit. They say what's true when a
