@@ -1,25 +1,7 @@
 # Notes
 
 ## Open questions about the spec
-- **Does sending a page back mean the whole page?** The spec asks for few bytes, so only the words
-  that changed are sent. With whole pages, tracing on the main computer would nearly always win.
-- **What is "everything"?** Every page that the main computer doesn't have, once each, with no
-  charge for asking. That is the least that fetching everything could cost.
-- **Should the estimate for tracing here be cautious?** It charges two bytes a link and no packet
-  headers, since the main computer can't see what links to a page, or whether those links will come
-  one at a time. So the chosen method can cost many times what the other would. With one server:
-  - A list of 40,000 objects that alternates between modified and unmodified pages sends 2,867,192
-    bytes, which is 4.4 times what fetching everything would. Sending the pages back takes 177,762.
-  - 20,000 chained rows that an index also links to send 7,708 bytes. Sending back takes 1,653.
-
-  The alternative is to charge 70 bytes, a whole message, for each link that tracing here adds. That
-  mends both cases, but the default historian then sends 30% to 75% more, which is worse than
-  tracing every page here. The spec is about a historian, so the estimate suits that.
-- **Should a collection also sweep?** The spec stops at marking, so space is never reused. A year
-  of the default historian takes 4.6 GB, though only about 40 MB of its pages are in use.
-- **Does a tiny cache of huge pages have to be quick to simulate?** It isn't (README.md has times),
-  since each miss really copies the page. Avoiding that means a cache that shares its server's copy,
-  and then a stale page would no longer be a separate copy that the tests can poison.
+None.
 
 ## Rules that must always hold
 1. The survivors are exactly the objects that an ordinary trace of the newest data would reach.
@@ -27,22 +9,39 @@
 3. Each modified page is handled by the method with the lower estimated traffic.
 4. Marking ends only when no batch is in transit, and it does end.
 5. Few bytes are sent: no machine sends the same link twice in a pause, and the report counts
-   every byte that the machines exchanged.
+   every byte that the machines exchanged, in marking and in sweeping.
 6. Paging never loses a write.
+7. A sweep frees no page that holds any part of a survivor, and frees every other page in use.
+8. A new object never overlaps one that hasn't been collected.
+9. Nothing of a freed page's old contents comes back, from any machine.
+10. At every pause, the survivors are the same with `--sweep` as without.
 
 ## Other rules that a user would notice
 - A workload whose last step isn't `pause` is also paused at its end.
 - The first mistake in a workload stops the run. Earlier reports have been printed by then.
 - A name is any word without `#`. It can be used again once its object has been collected.
 - Rooting a root, or unrooting an object that isn't one, does nothing.
-- Addresses cover 32 GiB, and an object that doesn't fit in what's left is refused.
+- A new object goes right after the one made last, dead or alive, if all of it fits in the rest of
+  that one's last page, and that page hasn't been freed. Otherwise it starts on the lowest page that
+  begins enough free pages in a row. Pages past the heap's end count as free.
+- Addresses cover 32 GiB, and an object is refused only if they have no such place for it.
+- The heap's end never moves back.
 - If the two estimates are equal, the page is sent back.
 - A page that's sent back is clean afterward. One that's traced here stays modified.
 - A page that's cached but not modified is traced by its server.
 - Only a pause's traffic is counted, and not the paging between pauses.
 - Marks stay on the machine that made them, so listing the survivors costs no traffic.
-- Fetching everything leaves out pages on which an earlier pause left no object.
-- A server that holds no page yet takes no part in a pause.
+- Fetching everything is each page that the main computer doesn't have, once, with no charge for
+  asking. It leaves out pages on which an earlier pause left no object.
+- A server that holds no page yet takes no part in a pause. One whose pages are all free still does.
 - An idle server waits for eight times `--max-delay` before it repays its credit, and the report's
   rounds include that wait.
+- A freed page is like one never used: it's zeros on every machine, and isn't modified. It leaves
+  the cache, and its room there is taken before any page is evicted.
+- In a sweep, the main computer sends each server a byte, and then a bit for each of its pages that
+  was traced here. The answer has a bit for each of the server's pages up to the heap's end. Each
+  message is rounded up to whole bytes, has the usual packet headers, and carries no credit.
+- The report's `marking` line, `links`, `modified pages` and `overhead` count only marking.
+- Bytes alive are 8 for each of the survivors' slots, words of data and headers. An object has a
+  header on each of its pages.
 - The same workload and options always give the same report.

@@ -68,8 +68,10 @@ bounds it. These are its three pauses, with the other options left alone:
 
 The estimates leave out the overhead, guess how many links lead into a page, and charge two bytes
 for a link that may take as little as a bit. So the method that's chosen isn't always the cheaper
-one, and nothing bounds the loss. On a list that goes in and out of modified pages, it sends 16
-times what the other would. [NOTES.md](NOTES.md) has the figures.
+one, and nothing bounds the loss. With one server:
+- A list of 40,000 objects that alternates between modified and unmodified pages sends 2,867,192
+  bytes, which is 4.4 times what fetching everything would. Sending the pages back takes 177,762.
+- 20,000 chained rows that an index also links to send 7,708 bytes. Sending back takes 1,653.
 
 The simulator holds the whole heap in memory. A historian with 100,000 tags (25 million steps and a
 1.9 GB heap) took 14 seconds and 2.8 GB, and marking sent under 0.5% of what fetching would.
@@ -112,7 +114,7 @@ step finishes, and not that it finishes or that it never panics.
   - On a historian with 200 tags, a 48-page cache and 4-page stripes, the other method would save
     at most 20 bytes on any page.
 - On a historian with 500 tags, on one server and on four, choosing for each page sends less than
-  either method would alone. On the two heaps in NOTES.md, it sends far more than sending back.
+  either method would alone. On the list and the rows above, it sends far more than sending back.
 - The table above, the cost of fetching everything, reading a workload and the options, and the
   report's wording.
 

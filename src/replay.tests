@@ -198,7 +198,7 @@ fn for_each_number(count: Size, steps: fn(Size) -> Text) -> Text {
   List.filled_by(count, steps).join(";")
 }
 
-// This test and the next measure the two cases in NOTES.md's open question about the estimates.
+// This test and the next measure README.md's two cases in which the estimates choose badly.
 test "the estimates miss the headers of a list that goes in and out of modified pages" {
   count = 20_000
   var replay = settled(
