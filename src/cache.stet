@@ -7,14 +7,16 @@ pub type Capacity = Int where it >= 1
 
 pub data Change { address: Address, word: u64 }
 
-type Frame { page: Size, was_used: Bool = true, is_modified: Bool = false }
+// A frame is empty once its page has been discarded.
+type Frame { page: Size?, was_used: Bool = true, is_modified: Bool = false }
 
 pub type Cache {
   pub readonly layout: Layout,
   capacity: Capacity,
   frames: List<Frame> = [],
   frame_of_page: List<u32?> = [],
-  hand: Size = 0,  // The next frame that the clock algorithm will consider evicting.
+  hand: Size = 0,         // The next frame that the clock algorithm will consider evicting.
+  first_empty: Size = 0,  // The first frame that has no page, or else the number of frames.
 
   // The frames' contents, one after another. An offset is a position in these two lists.
   pub readonly words: List<u64> = [],
@@ -28,7 +30,11 @@ pub type Cache {
   }
 
   claim every at, frame in @frames {
-    frame.page < @frame_of_page.size and @frame_of_page[frame.page] is some(found) and found == at
+    if frame.page is some(page) {
+      page < @frame_of_page.size and @frame_of_page[page] is some(found) and found == at
+    } else {
+      not frame.is_modified
+    }
   }
 
   // A changed word is always on a modified page.
@@ -114,7 +120,7 @@ pub fn Cache.store(edit self, offset: Size, word: u64) {
 pub fn Cache.modified_pages(self) -> List<Size> {
   claim every page: Size { result.count_of(page) == Int(@is_modified(page)) }
 
-  @frames.filter(frame => frame.is_modified).map(frame => frame.page).sorted()
+  @frames.filter(frame => frame.is_modified).filter_map(frame => frame.page).sorted()
 }
 
 // Returns the words that the page's server hasn't seen, in ascending order.
@@ -171,11 +177,22 @@ pub fn Cache.mark_clean(edit self, page: Size) {
   @frames[@layout.page_of(start)].is_modified = false
 }
 
+// Drops the page, if it's here, along with any changes to it. The next pages to come take its room.
+pub fn Cache.discard(edit self, page: Size) {
+  frame = @frame_of(page) else return
+  @mark_clean(page)
+  @frame_of_page[page] = none
+  @frames[frame].page = none
+  @first_empty = min(@first_empty, frame)
+}
+
+fn Cache.has_room(self) -> Bool { @first_empty < @capacity }
+
 // Returns the page that the next `admit` will replace, or none if there's still room.
 pub fn Cache.choose_victim(edit self) -> Size? {
   claim @has_same_changes(old self)
 
-  if @frames.size < @capacity { return none }
+  if @has_room() { return none }
   while @frames[@hand].was_used {
     @frames[@hand].was_used = false
     @hand = (@hand + 1) % @frames.size
@@ -199,23 +216,28 @@ pub fn Cache.admit(edit self, page: Size, contents: [u64]) {
     }
   }
 
+  frame = if @has_room() { @first_empty } else { @hand }
+  if not @has_room() {
+    if @frames[frame].is_modified {
+      panic("a modified page is written back before it's replaced")
+    }
+
+    victim = @frames[frame].page else panic("a full cache has a page in each frame")
+    @frame_of_page[victim] = none
+    @hand = (@hand + 1) % @frames.size
+  }
+
   @frame_of_page.grow_to(page + 1, none)
-  if @frames.size < @capacity {
-    @frame_of_page[page] = u32(@frames.size)
+  @frame_of_page[page] = u32(frame)
+  if frame == @frames.size {
     @frames.push(Frame { page })
     @words.extend(contents)
     @is_changed.grow_by(contents.size, false)
-    return
+  } else {
+    @frames[frame] = Frame { page }
+    start = @layout.page_start(frame)
+    @words[start..start + contents.size].copy_from(contents)
   }
 
-  if @frames[@hand].is_modified {
-    panic("a modified page is written back before it's replaced")
-  }
-
-  @frame_of_page[@frames[@hand].page] = none
-  @frame_of_page[page] = u32(@hand)
-  @frames[@hand] = Frame { page }
-  start = @layout.page_start(@hand)
-  @words[start..start + contents.size].copy_from(contents)
-  @hand = (@hand + 1) % @frames.size
+  while @first_empty < @frames.size and @frames[@first_empty].page is not none { @first_empty += 1 }
 }

@@ -63,6 +63,13 @@ pub fn Memory.add_page(edit self) {
   @page_count += 1
 }
 
+// Makes the page like one that was never used: it's zeros on its server, and isn't in the cache.
+pub fn Memory.erase(edit self, page: Size) {
+  (home, start) = @place_at_home(page)
+  @servers[home][start..start + @layout.page_words()].fill(0)
+  @cache.discard(page)
+}
+
 pub fn Memory.load(edit self, address: Address) -> u64 {
   claim @loses_nothing(old self)
   claim if (old self).is_coherent() { result == (old self).word(address) }

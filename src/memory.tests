@@ -9,7 +9,7 @@ fn small_memory(cache_pages: Capacity) -> Memory {
 
 type SmallAddress = Int where 0 <= it < 32
 type SmallCapacity = Int where 1 <= it <= 9
-type Access = load(SmallAddress) | store(SmallAddress, u64)
+type Access = load(SmallAddress) | store(SmallAddress, u64) | erase_page_of(SmallAddress)
 
 test "paging never loses a write" (cache_pages: SmallCapacity, accesses: List<Access>) {
   var memory = small_memory(cache_pages), plain = [u64(0); 32]
@@ -19,6 +19,11 @@ test "paging never loses a write" (cache_pages: SmallCapacity, accesses: List<Ac
       :store(address, word) => {
         memory.store(address, word)
         plain[address] = word
+      }
+      :erase_page_of(address) => {
+        page = address / 4
+        memory.erase(page)
+        plain[4 * page..4 * page + 4].fill(0)
       }
     }
   }
@@ -57,4 +62,33 @@ test "a page that was used since the last eviction gets a second chance" {
   var memory = small_memory(3)
   for page in [0, 1, 2, 3, 1, 4] { _ = memory.load(4 * page) }
   expect memory.cache.has(1) and not memory.cache.has(2)
+}
+
+fn Memory.cached_pages(self) -> List<Int> {
+  List.filled_by(8, page => page).filter(page => @cache.has(page))
+}
+
+test "an erased page is zeros on every machine, and isn't modified" {
+  var memory = small_memory(1)
+  memory.store(9, 77)
+  _ = memory.load(0)
+  memory.store(10, 78)
+  memory.erase(2)
+  expect memory.cached_pages() == [] and memory.cache.modified_pages() == []
+  expect memory.servers[1].all(word => word == 0)
+
+  // The next page has the same frame, and none of the changes.
+  expect memory.load(10) == 0 and memory.cache.changes(2) == []
+}
+
+test "an erased page's room in the cache is taken before any page is evicted" {
+  var memory = small_memory(4)
+  for page in [0, 1, 2, 3] { _ = memory.load(4 * page) }
+  for page in [1, 3, 7] { memory.erase(page) }
+  for page in [4, 5] { _ = memory.load(4 * page) }
+  expect memory.cached_pages() == [0, 2, 4, 5]
+
+  // The clock goes on from where it was.
+  _ = memory.load(4 * 6)
+  expect memory.cached_pages() == [2, 4, 5, 6]
 }
