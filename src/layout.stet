@@ -25,6 +25,9 @@ pub fn Layout.page_words(self) -> Int { 1 << @page_shift }
 
 pub fn Layout.page_bytes(self) -> Int { @page_words() * word_bytes }
 
+// How many pages the addresses cover.
+pub fn Layout.max_pages(self) -> Size { max_heap_words >> @page_shift }
+
 // These three work on an address, and on an offset in any machine's memory.
 pub fn Layout.page_of(self, word: Size) -> Size { word >> @page_shift }
 

@@ -1,9 +1,11 @@
 // Allocates objects in the paged memory, and reads and writes their fields.
+import bitset { BitSet }
 import splitmix
 import ./cache { Capacity }
 import ./cell { Header }
 import ./layout { Address, Layout, max_heap_words, word_bytes }
 import ./memory { Memory }
+import ./space { Space }
 
 pub type Object { pub readonly address: Address, links: Size, data_bytes: Size }
 
@@ -19,14 +21,18 @@ pub Refusal is Shown {
 
 pub type ObjectHeap {
   pub memory: Memory,
-  top: Size = 0,        // Where the next object may go.
+  pub readonly space: Space,
+  top: Size = 0,        // Where the object that was made last ends.
   data_state: u64 = 0,  // Generates the data, so that it doesn't compress unrealistically well.
 }
 
 pub fn ObjectHeap.new(layout: Layout, cache_pages: Capacity) -> ObjectHeap {
   claim result.memory.is_coherent()
 
-  ObjectHeap { memory: Memory.new(layout, cache_pages) }
+  ObjectHeap {
+    memory: Memory.new(layout, cache_pages),
+    space: Space.new(BitSet.new(), layout.max_pages()),
+  }
 }
 
 // An object's fields are its link slots and then its data, a word each.
@@ -45,6 +51,37 @@ pub fn Object.page_count(self, layout: Layout) -> Size {
   max(@fields().ceil_div(fields_per_cell(layout)), 1)
 }
 
+// Counts its fields, and the header of each cell.
+pub fn Object.words(self, layout: Layout) -> Int { @fields() + @page_count(layout) }
+
+// Returns where a new object of this size goes: right after the last one if it fits on that page,
+// and otherwise on the first run of enough free pages.
+fn ObjectHeap.place(edit self, words: Size) -> Address {
+  layout = @memory.layout
+  taken = layout.within_page(@top)
+  fits_here =
+    taken > 0 and taken + words <= layout.page_words() and @space.in_use.has(layout.page_of(@top))
+  address = if fits_here {
+    @top
+  } else {
+    first = @space.take_run(words.ceil_div(layout.page_words())) else fail Refusal.heap_is_full
+    layout.page_start(first)
+  }
+
+  @top = address + words
+  address
+}
+
+pub fn ObjectHeap.free(edit self, pages: [Size]) {
+  var in_use = copy @space.in_use
+  for page in pages {
+    @memory.erase(page)
+    in_use.remove(page)
+  }
+
+  @space = Space.new(in_use, @memory.layout.max_pages())
+}
+
 // The new object's slots are empty, and all of its data is written.
 pub fn ObjectHeap.allocate(edit self, links: Size, data_bytes: Size) -> Object {
   claim if (old @memory).is_coherent() { @memory.is_coherent() }
@@ -53,12 +90,7 @@ pub fn ObjectHeap.allocate(edit self, links: Size, data_bytes: Size) -> Object {
   shape = Object { address: 0, links, data_bytes }
   if shape.fields() >= max_heap_words { fail Refusal.heap_is_full }
   cells = shape.page_count(layout)
-  words = cells + shape.fields()
-  fits_here = layout.within_page(@top) + words <= layout.page_words()
-  address = if fits_here { @top } else { @top.round_up(layout.page_words()) }
-  if address + words > max_heap_words { fail Refusal.heap_is_full }
-
-  @top = address + words
+  address = @place(shape.words(layout))
   while layout.page_start(@memory.page_count) < @top { @memory.add_page() }
 
   object = Object { ..shape, address }

@@ -54,3 +54,36 @@ test "nothing is written outside an object, or outside the heap" {
   expect heap.allocate(3 << 30, 0) fails :heap_is_full
   expect heap.allocate(1 << 56, 1 << 56) fails :heap_is_full
 }
+
+test "an object follows the last one on its page, unless that page has been freed" {
+  var heap = small_heap()
+  expect [3, 0].map(links => heap.allocate(links, 0).address) == [0, 4]
+  heap.free([0])
+  expect heap.allocate(0, 0).address == 5
+
+  heap.free([1])
+  expect heap.allocate(0, 0).address == 0 and heap.memory.page_count == 2
+}
+
+test "an object that fills a freed page doesn't lead the next onto the page after it" {
+  var heap = small_heap()
+  for links in [3, 1] { _ = heap.allocate(links, 0) }
+  heap.free([0])
+  expect [3, 0].map(links => heap.allocate(links, 0).address) == [0, 8]
+}
+
+test "a run of free pages goes on past the heap's end" {
+  var heap = small_heap()
+  for _ in 0..4 { _ = heap.allocate(3, 0) }
+  heap.free([0, 2, 3])
+  expect heap.allocate(9, 0).address == 8 and heap.memory.page_count == 5
+}
+
+test "an object on a freed page has none of the links or data that were there" {
+  var heap = small_heap()
+  first = heap.allocate(1, 16)
+  heap.set_link(first, 0, first)
+  heap.free([0])
+  expect heap.allocate(2, 0).address == first.address
+  expect heap.memory.cache.page(0)[1..] == [0, 0, 0]
+}
