@@ -162,6 +162,17 @@ pub inline fn Marker.trace(edit self, words: [u64], locate: fn(Address) -> Size?
   }
 }
 
+// Returns the pages of this machine's memory that have a mark. Each cell of a survivor has one.
+pub fn Marker.marked_pages(self) -> BitSet {
+  var pages = BitSet.new(), next_page = 0
+  while @marks.first_from(@layout.page_start(next_page)) is some(offset) {
+    pages.add(@layout.page_of(offset))
+    next_page = @layout.page_of(offset) + 1
+  }
+
+  pages
+}
+
 // This is the only place where marking reads memory, and it reads just the offset's page.
 pub fn scan(
   layout: Layout,

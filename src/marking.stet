@@ -18,9 +18,9 @@ import ./spec/scene { Scene, is_briefing_for }
 pub type Marking {
   layout: Layout,
   pub readonly pause: ProofOnly<Pause>,
-  kept_pages: BitSet,  // The modified pages that the main computer traces.
-  main_marker: Marker,
-  servers: List<Server>,
+  pub readonly kept_pages: BitSet,  // The modified pages that the main computer traces.
+  pub readonly main_marker: Marker,
+  pub readonly servers: List<Server>,
   busy: Set<Size> = Set(),  // The servers that hold credit. The rest have nothing to do.
   pub readonly network: Network,
   pub readonly links_sent: Int = 0,
@@ -322,8 +322,8 @@ fn Marking.work_on_servers(edit self, memory: Memory) {
   @busy.retain(number => @network.purses[number] > 0)
 }
 
-// The marks stay on the machine that made them, where a sweep would need them. The simulator looks
-// at them there, before the workload resumes.
+// The marks stay on the machine that made them, where a sweep needs them. The simulator looks at
+// them there, before the workload resumes.
 pub fn Marking.is_marked(self, memory: Memory, address: Address) -> Bool {
   claim if @fits(memory) { result == @has_marked(address) }
   claim never panics

@@ -1,6 +1,7 @@
 import random
 import ./network { Envelope, Machine }
 import ./objects { Object, ObjectHeap }
+import ./sweeping
 
 // A heap, beside a plain graph of the same objects that knows nothing of pages or machines.
 type World {
@@ -47,6 +48,11 @@ fn World.ordinary_trace(self, roots: [Int]) -> List<Int> {
   }
 
   reached.keys().sorted()
+}
+
+fn World.pages_of(self, index: Int) -> List<Int> {
+  (object, shape) = (@objects[index], @heap.memory.layout)
+  List.filled_by(object.page_count(shape), part => shape.page_of(object.address) + part)
 }
 
 // The answer mustn't depend on the methods, so these are chosen at random.
@@ -116,6 +122,12 @@ test "the survivors are those of an ordinary trace, pause after pause" (seed: In
       marking.main_marker.marks.count() + marking.servers.sum(each => each.marker.marks.count())
     expect marks == expected.sum(index => world.objects[index].page_count(shape))
     expect world.heap.memory.cache.modified_pages() == marking.kept_pages.list()
+
+    // A sweep finds just the pages that no survivor is on, and reads no stale word to do so.
+    in_use = world.heap.space.in_use.list()
+    live_pages = expected.flat_map(index => world.pages_of(index))
+    expect sweeping.judge(wary, poisoned.heap.memory, in_use).dead_pages
+      == in_use.filter(page => not live_pages.has(page))
     world.live = expected
   }
 }

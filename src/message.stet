@@ -84,3 +84,21 @@ pub fn decode(bytes: [u8]) -> Message fails cursor.Error {
   message.links = wire.read_set(edit input)
   message
 }
+
+// A request to sweep is this byte, and then a flag for each of the server's stale pages.
+const sweep_command: u8 = 's'
+
+pub fn encode_sweep(are_dead: [Bool]) -> List<u8> { [sweep_command] + encode_flags(are_dead) }
+
+pub fn decode_sweep(bytes: [u8], count: Size) -> List<Bool> { decode_flags(bytes[1..], count) }
+
+// Each flag takes a bit. Their number isn't sent, since both machines know it.
+pub fn encode_flags(flags: [Bool]) -> List<u8> {
+  var out = Writer.new()
+  for flag in flags { wire.put_bits(edit out, Int(flag), 1) }
+  wire.finish(out)
+}
+
+pub fn decode_flags(bytes: [u8], count: Size) -> List<Bool> {
+  List.filled_by(count, at => (bytes[at / 8] >> (at % 8)) & 1 == 1)
+}

@@ -25,3 +25,8 @@ test "the first and last addresses" {
 }
 
 test "an empty batch takes one byte" { expect Message {}.encode().size == 1 }
+
+test "a sweep's messages read back as they were written" (flags: List<Bool>) {
+  expect decode_sweep(encode_sweep(flags), flags.size) == flags
+  expect decode_flags(encode_flags(flags), flags.size) == flags
+}

@@ -174,3 +174,16 @@ fn Server.spend_credit(self, batches: [Batch], edit network: Network) {
     network.send_from_server(@number, batch.to, share, batch.message.encode())
   }
 }
+
+// Answers the main computer's request to sweep, with whether each of its pages is free.
+pub fn Server.sweep(self, request: [u8], page_count: Size) -> List<u8> {
+  briefed = @stale_pages else panic("marking ends only once each server has had its briefing")
+  stale_pages = briefed.list()
+  marked_pages = @marker.marked_pages()
+  var are_free = List.filled_by(page_count, page => not marked_pages.has(page))
+  for at, is_dead in message.decode_sweep(request, stale_pages.size) {
+    are_free[stale_pages[at]] = is_dead
+  }
+
+  message.encode_flags(are_free)
+}

@@ -67,3 +67,15 @@ test "an idle server waits before it returns its credit" {
 
   expect rig.network.next_round().size == 1 and rig.network.is_repaid()
 }
+
+test "a server judges its own pages by its marks, and takes the main computer's word for the rest" {
+  (is_reached, is_stale_page_dead) = (each(true, false), each(true, false))
+  var rig = Rig.new(50)
+  _ = rig.deliver(Message {
+    briefing: Briefing { stale_pages: [1] },
+    links: if is_reached { [0] } else { [] },
+  })
+
+  answer = rig.server.sweep(message.encode_sweep([is_stale_page_dead]), 2)
+  expect message.decode_flags(answer, 2) == [not is_reached, is_stale_page_dead]
+}
