@@ -30,6 +30,7 @@ data Run {
   cache_pages: Capacity = 256,     // how many pages the main computer can hold
   max_delay: Delay = 1,            // the most rounds that a message can take
   seed: Int = 0,                   // chooses the delays
+  sweep: Bool,                     // free the pages that hold no survivor, and reuse them
   pages: Bool,                     // list each modified page, with its estimates
   survivors: Bool,                 // list the survivors
 }
@@ -58,7 +59,7 @@ type Mistake { line: Int, message: Text }
 // Reports on each pause as it comes, and keeps none of the workload's text but the names.
 fn run(options: Run, print: fn([u8]) fails io.Error) {
   settings = Settings { max_delay: options.max_delay, seed: options.seed }
-  var simulation = Replay.new(options.layout(), options.cache_pages, settings)
+  var simulation = Replay.new(options.layout(), options.cache_pages, settings, options.sweep)
   var line_number = 0, is_paused = false
   io.reader_or_stdin(options.file?.path()).each_line(system.no_limit, line => {
     line_number += 1
@@ -83,7 +84,10 @@ fn describe(options: Run, simulation: Replay, outcome: Outcome, line: Int?) -> T
   var text = report.summary(outcome, line)
   if options.pages { text.add(report.decisions(outcome.decisions)) }
   if options.survivors {
-    for name in simulation.names() { text.add(report.survivor(name)) }
+    for name in simulation.names() {
+      page: Size? = if options.sweep { simulation.first_page(name) } else { none }
+      text.add(report.survivor(name, page))
+    }
   }
 
   text

@@ -1,13 +1,14 @@
 // Plays a workload's steps on the heap, and collects at each pause.
 import bitset { BitSet }
 import ./cache { Capacity }
-import ./layout { Address, Layout }
+import ./layout { Address, Layout, word_bytes }
 import ./marking { Marking }
 import ./memory { Memory }
 import ./network { Settings, Traffic }
 import ./objects { Object, ObjectHeap }
 import ./plan { Decision }
 import ./spec/graph { Graph }
+import ./sweeping
 import ./workload { Step }
 
 pub type BadName = unknown(Text) | taken(Text)
@@ -21,6 +22,14 @@ pub BadName is Shown {
   }
 }
 
+pub data Sweep {
+  pages_freed: Size,
+  pages_in_use: Size,
+  heap_pages: Size,  // All those up to the heap's end.
+  bytes_alive: Int,
+  bytes_sent: Int,
+}
+
 // What one pause found, and what it cost.
 pub data Outcome {
   pause_number: Int,
@@ -30,7 +39,8 @@ pub data Outcome {
   rounds: Int,
   links_sent: Int,
   briefing_bytes: Int,
-  traffic: Traffic,
+  traffic: Traffic,  // This is just marking's.
+  sweep: Sweep?,
 
   // What fetching everything would have cost.
   remote_pages: Size,
@@ -40,6 +50,7 @@ pub data Outcome {
 pub type Replay {
   heap: ObjectHeap,
   settings: Settings,
+  sweeps: Bool,
   objects: Map<Text, Object> = Map(),  // Those that haven't been collected, oldest first.
   roots: Set<Address> = Set(),
   pauses: Int = 0,
@@ -48,8 +59,13 @@ pub type Replay {
 
 spec fn Replay.graph(self) -> Graph { @heap.memory.graph(@roots.keys()) }
 
-pub fn Replay.new(layout: Layout, cache_pages: Capacity, settings: Settings) -> Replay {
-  Replay { heap: ObjectHeap.new(layout, cache_pages), settings }
+pub fn Replay.new(
+  layout: Layout,
+  cache_pages: Capacity,
+  settings: Settings,
+  sweeps: Bool = false,
+) -> Replay {
+  Replay { heap: ObjectHeap.new(layout, cache_pages), settings, sweeps }
 }
 
 // Returns an outcome if the step is a pause.
@@ -101,6 +117,7 @@ pub fn Replay.pause(edit self) -> Outcome {
   decisions = plan.decide(@heap.memory.layout, @heap.memory.cache)
   marked = marking.mark(edit @heap.memory, @roots.keys(), decisions, @settings)
   drop_unmarked(edit @objects, marked, @heap.memory)
+  sweep: Sweep? = if @sweeps { @sweep(marked) } else { none }
   Outcome {
     pause_number: @pauses,
     objects_before,
@@ -110,6 +127,7 @@ pub fn Replay.pause(edit self) -> Outcome {
     links_sent: marked.links_sent,
     briefing_bytes: marked.briefing_bytes,
     traffic: marked.network.traffic,
+    sweep,
     remote_pages,
     fetch_bytes: network.with_headers(remote_pages * @heap.memory.layout.page_bytes()),
   }
@@ -121,6 +139,22 @@ fn drop_unmarked(edit objects: Map<Text, Object>, marked: Marking, memory: Memor
   claim every name, object in objects { (old objects).get(name) == object }
 
   objects.retain((_, object) => marked.is_marked(memory, object.address))
+}
+
+// Call this once the objects that weren't marked have been dropped.
+fn Replay.sweep(edit self, marked: Marking) -> Sweep {
+  layout = @heap.memory.layout
+  verdict = sweeping.judge(marked, @heap.memory, @heap.space.in_use.list())
+  @heap.free(verdict.dead_pages)
+  var words_alive = 0
+  for _, object in @objects { words_alive += object.words(layout) }
+  Sweep {
+    pages_freed: verdict.dead_pages.size,
+    pages_in_use: @heap.space.in_use.count(),
+    heap_pages: @heap.memory.page_count,
+    bytes_alive: words_alive * word_bytes,
+    bytes_sent: verdict.bytes_sent,
+  }
 }
 
 // Counts the pages that aren't in the cache. Those that an earlier pause found empty are left out,
@@ -138,3 +172,7 @@ fn Replay.remote_pages(self) -> Size {
 
 // Returns the names of the objects that haven't been collected, oldest first.
 pub fn Replay.names(self) -> List<Text> { @objects.keys() }
+
+pub fn Replay.first_page(self, name: Str) -> Size {
+  @heap.memory.layout.page_of(@objects[name].address)
+}
