@@ -1,3 +1,4 @@
+import random
 import ./historian
 import ./plan { Method }
 
@@ -109,13 +110,13 @@ type Few = Int where 1 <= it <= 5
 // An object takes up to 13 of the smallest pages, and several objects share one of the largest.
 data SmallMachine { servers: Few, page_shift: Few, cache_pages: SmallCapacity }
 
-fn SmallMachine.replay(self) -> Replay {
+fn SmallMachine.replay(self, sweeps: Bool) -> Replay {
   shape = Layout { servers: @servers, page_shift: @page_shift, stripe_shift: @page_shift }
-  Replay.new(shape, @cache_pages, Settings {})
+  Replay.new(shape, @cache_pages, Settings {}, sweeps)
 }
 
 test "a workload agrees with a plain graph" (moves: List<Move>, machine: SmallMachine) {
-  var replay = machine.replay(), model = Model {}
+  var replay = machine.replay(sweeps: each(false, true)), model = Model {}
   for move in Name.all.map(name => Move.make(name)) + [Move.root(:a)] + moves + [Move.pause] {
     line = move.line()
     step = workload.parse(line) else panic("a move is a step")
@@ -126,6 +127,175 @@ test "a workload agrees with a plain graph" (moves: List<Move>, machine: SmallMa
     }
 
     expect replay.names() == model.slots.map((name, _) => "{name.name}")
+  }
+}
+
+// The words from `start` up to `end`.
+data Extent { start: Int, end: Int }
+
+// The rules for placing and freeing, done the slow way. It's told which objects survive.
+type Shelves {
+  page_words: Int,
+  extents: Map<Text, Extent> = Map(),
+  is_used: List<Bool> = [],  // For each page up to the heap's end.
+  last_end: Int? = none,     // This is none once the last object's last page has been freed.
+}
+
+fn Shelves.place(edit self, name: Str, fields: Int) {
+  pages = max(fields.ceil_div(@page_words - 1), 1)
+  words = fields + pages
+  start = if @last_end is some(end) and (end + words - 1) / @page_words == (end - 1) / @page_words {
+    end
+  } else {
+    var first = 0
+    while @is_used[first..].first_items(pages).has(true) { first += 1 }
+    @is_used.grow_to(first + pages, false)
+    @is_used[first..first + pages].fill(true)
+    first * @page_words
+  }
+
+  @extents[name] = Extent { start, end: start + words }
+  @last_end = start + words
+}
+
+fn Shelves.pages_in_use(self) -> Int { @is_used.count(is_used => is_used) }
+
+// Returns how many pages it frees.
+fn Shelves.sweep(edit self, survivors: [Text]) -> Int {
+  @extents.retain((name, _) => survivors.has(name))
+  used_before = @pages_in_use()
+  for page in 0..@is_used.size {
+    @is_used[page] = @extents.any((_, extent) => {
+      extent.start / @page_words <= page <= (extent.end - 1) / @page_words
+    })
+  }
+
+  if @last_end is some(end) and not @is_used[(end - 1) / @page_words] { @last_end = none }
+  used_before - @pages_in_use()
+}
+
+// No message here needs a second packet.
+fn sweep_bytes(shape: Layout, heap_pages: Int, decisions: [Decision]) -> Int {
+  stripe_pages = 1 << (shape.stripe_shift - shape.page_shift)
+  homes = List.filled_by(heap_pages, page => page / stripe_pages % shape.servers)
+  Set.of(homes).keys().sum(server => {
+    kept = decisions.count(each => each.method is :trace_here and homes[each.page] == server)
+    (64 + 1 + kept.ceil_div(8)) + (64 + homes.count(home => home == server).ceil_div(8))
+  })
+}
+
+// Returns the newest value of each of the object's fields, and leaves the cache as it is.
+fn Replay.fields_of(self, name: Str) -> List<u64> {
+  (memory, object) = (@heap.memory, @objects[name])
+  shape = memory.layout
+  List
+    .filled_by(object.words(shape), at => object.address + at)
+    .filter(address => address != object.address and shape.within_page(address) != 0)
+    .map(address => match memory.cache.offset_of(address) {
+      some(offset) => memory.cache.words[offset]
+      none => memory.servers[shape.home(address)][shape.offset_at_home(address)]
+    })
+}
+
+// The same workload, played with and without sweeping.
+type Twins {
+  swept: Replay,
+  unswept: Replay,
+  shelves: Shelves,
+  sizes: Map<Text, (Int, Int)> = Map(),  // Each object's slots and bytes of data.
+  rng: random.Rng,
+}
+
+fn Twins.new(seed: Int) -> Twins {
+  var rng = random.new(seed)
+  page_shift = rng.between(1, 5)
+  shape = Layout { servers: rng.between(1, 5), page_shift, stripe_shift: page_shift + rng.below(3) }
+  cache_pages = rng.between(1, 40)
+  settings = Settings { max_delay: rng.between(1, 4), seed }
+  Twins {
+    swept: Replay.new(shape, cache_pages, settings, sweeps: true),
+    unswept: Replay.new(shape, cache_pages, settings),
+    shelves: Shelves { page_words: shape.page_words() },
+    rng,
+  }
+}
+
+fn Twins.take_steps(edit self, steps: Str) {
+  @swept.take_steps(steps)
+  @unswept.take_steps(steps)
+}
+
+fn Twins.make_object(edit self) {
+  name = "n{@sizes.size}"
+  (links, bytes) = (@rng.below(4), @rng.below(if @rng.chance(0.2) { 300 } else { 30 }))
+  @take_steps("new {name} {links} {bytes}")
+  @sizes[name] = (links, bytes)
+
+  shape = @swept.heap.memory.layout
+  made = @swept.objects[name]
+  for other, object in @swept.objects {
+    expect other == name
+      or object.address + object.words(shape) <= made.address
+      or made.address + made.words(shape) <= object.address
+  }
+
+  @shelves.place(name, links + bytes.ceil_div(8))
+  expect made.address == @shelves.extents[name].start
+  expect @swept.fields_of(name) == @unswept.fields_of(name)
+}
+
+fn Twins.use_object(edit self) {
+  names = @swept.names()
+  name = @rng.choice(names) else return
+  target = @rng.choice(names) else return
+  (links, bytes) = @sizes[name]
+  @take_steps(match @rng.below(8) {
+    0 => "root {name}"
+    1 | 2 => "unroot {name}"
+    3 => "write {name} 0 {@rng.below(bytes + 1)}"
+    4 if links > 0 => "unlink {name} {@rng.below(links)}"
+    5 | 6 if links > 0 => "link {name} {@rng.below(links)} {target}"
+    else => "read {name}"
+  })
+}
+
+fn Twins.pause(edit self) {
+  outcome = @swept.pause()
+  _ = @unswept.pause()
+  expect @swept.names() == @unswept.names()
+
+  memory = @swept.heap.memory
+  shape = memory.layout
+  pages_freed = @shelves.sweep(@unswept.names())
+  expect outcome.sweep == Sweep {
+    pages_freed,
+    pages_in_use: @shelves.pages_in_use(),
+    heap_pages: @shelves.is_used.size,
+    bytes_alive: 8 * @shelves.extents.values().sum(extent => extent.end - extent.start),
+    bytes_sent: sweep_bytes(shape, @shelves.is_used.size, outcome.decisions),
+  }
+
+  for page, is_used in @shelves.is_used {
+    (home, start) = memory.place_at_home(page)
+    is_zeros = memory.servers[home][start..start + shape.page_words()].all(word => word == 0)
+    expect is_used or (is_zeros and not memory.cache.has(page))
+  }
+
+  // Links differ, since their targets were placed differently.
+  for name in @swept.names() {
+    (links, _) = @sizes[name]
+    expect @swept.fields_of(name)[links..] == @unswept.fields_of(name)[links..]
+  }
+}
+
+test "sweeping places and frees as a slow model does, and changes no survivor" (seed: Int) {
+  var twins = Twins.new(seed)
+  for _ in 0..8 {
+    for _ in 0..twins.rng.below(80) {
+      if twins.rng.chance(0.25) { twins.make_object() } else { twins.use_object() }
+    }
+
+    twins.pause()
   }
 }
 
