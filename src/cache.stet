@@ -37,6 +37,11 @@ pub type Cache {
     }
   }
 
+  claim @first_empty <= @frames.size <= @capacity
+  claim every at, frame in @frames {
+    if at <= @first_empty { (frame.page is none) == (at == @first_empty) }
+  }
+
   // A changed word is always on a modified page.
   claim every offset, is_changed in @is_changed {
     if is_changed {
@@ -60,6 +65,10 @@ pub spec fn Cache.has_same_changes(self, other: Cache) -> Bool {
   @has_same_words(other) and @is_changed == other.is_changed
 }
 
+pub spec fn Cache.is_on_a_page(self, offset: Size) -> Bool {
+  @frames.get(@layout.page_of(offset)) is some(frame) and frame.page is not none
+}
+
 pub fn Cache.new(layout: Layout, capacity: Capacity) -> Cache { Cache { layout, capacity } }
 
 fn Cache.frame_of(self, page: Size) -> Size? { Int(try try @frame_of_page.get(page)) }
@@ -72,7 +81,7 @@ pub fn Cache.is_modified(self, page: Size) -> Bool {
 
 // Returns none if the address's page isn't here.
 pub fn Cache.offset_of(self, address: Address) -> Size? {
-  claim if result is some(offset) { offset < @words.size }
+  claim if result is some(offset) { offset < @words.size and @is_on_a_page(offset) }
 
   frame = try @frame_of(@layout.page_of(address))
   @layout.page_start(frame) + @layout.within_page(address)
@@ -100,6 +109,7 @@ pub fn Cache.note_use(edit self, offset: Size) {
 
 // Storing the value that's already there changes nothing, and so costs no traffic later.
 pub fn Cache.store(edit self, offset: Size, word: u64) {
+  proved require @is_on_a_page(offset)
   claim @layout == old @layout
   claim every address: Address {
     if (old self).offset_of(address) == offset and (old self).word(address) != word {
@@ -120,7 +130,10 @@ pub fn Cache.store(edit self, offset: Size, word: u64) {
 pub fn Cache.modified_pages(self) -> List<Size> {
   claim every page: Size { result.count_of(page) == Int(@is_modified(page)) }
 
-  @frames.filter(frame => frame.is_modified).filter_map(frame => frame.page).sorted()
+  @frames
+    .filter(frame => frame.is_modified)
+    .map(frame => frame.page else panic("an empty frame isn't modified"))
+    .sorted()
 }
 
 // Returns the words that the page's server hasn't seen, in ascending order.
@@ -179,6 +192,19 @@ pub fn Cache.mark_clean(edit self, page: Size) {
 
 // Drops the page, if it's here, along with any changes to it. The next pages to come take its room.
 pub fn Cache.discard(edit self, page: Size) {
+  claim @layout == old @layout
+  claim every other: Size {
+    @has(other) == (other != page and (old self).has(other))
+      and @is_modified(other) == (other != page and (old self).is_modified(other))
+  }
+
+  claim every address: Address {
+    if @layout.page_of(address) != page {
+      @word(address) == (old self).word(address)
+        and @has_changed(address) == (old self).has_changed(address)
+    }
+  }
+
   frame = @frame_of(page) else return
   @mark_clean(page)
   @frame_of_page[page] = none
@@ -192,6 +218,11 @@ fn Cache.has_room(self) -> Bool { @first_empty < @capacity }
 pub fn Cache.choose_victim(edit self) -> Size? {
   claim @has_same_changes(old self)
 
+  // Nothing is evicted while there's room, such as a discarded page's.
+  claim (result is none)
+    == (@frames.size < @capacity or any frame in @frames { frame.page is none })
+
+  prove if @first_empty < @frames.size { @frames[@first_empty].page is none }
   if @has_room() { return none }
   while @frames[@hand].was_used {
     @frames[@hand].was_used = false

@@ -47,6 +47,26 @@ pub spec fn Memory.loses_nothing(self, before: Memory) -> Bool {
   }
 }
 
+// Whether these pages are now zeros on their servers and gone from the cache, and the rest are as
+// they were.
+pub spec fn Memory.has_erased(self, before: Memory, pages: [Size]) -> Bool {
+  if before.is_coherent() {
+    @is_coherent()
+      and @layout == before.layout
+      and (every page: Size {
+        @cache.has(page) == (before.cache.has(page) and not pages.has(page))
+          and @cache.is_modified(page) == (before.cache.is_modified(page) and not pages.has(page))
+      })
+      and every address: Address {
+        if pages.has(@layout.page_of(address)) {
+          @word_at_home(address) == 0 and @word(address) == 0
+        } else {
+          @word(address) == before.word(address)
+        }
+      }
+  }
+}
+
 pub fn Memory.new(layout: Layout, cache_pages: Capacity) -> Memory {
   claim result.is_coherent()
 
@@ -65,6 +85,8 @@ pub fn Memory.add_page(edit self) {
 
 // Makes the page like one that was never used: it's zeros on its server, and isn't in the cache.
 pub fn Memory.erase(edit self, page: Size) {
+  claim @has_erased(old self, [page])
+
   (home, start) = @place_at_home(page)
   @servers[home][start..start + @layout.page_words()].fill(0)
   @cache.discard(page)

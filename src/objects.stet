@@ -73,8 +73,12 @@ fn ObjectHeap.place(edit self, words: Size) -> Address {
 }
 
 pub fn ObjectHeap.free(edit self, pages: [Size]) {
+  claim @memory.has_erased(old @memory, pages)
+
   var in_use = copy @space.in_use
-  for page in pages {
+  for _at, page in pages {
+    invariant @memory.has_erased(old @memory, pages[.._at])
+
     @memory.erase(page)
     in_use.remove(page)
   }
