@@ -1,4 +1,6 @@
 // The marking loop, which the servers and the main computer all run on their own memory.
+part proofs/marker
+
 import bitset { BitSet }
 import ./cell
 import ./layout { Address, Layout }
@@ -20,6 +22,20 @@ pub type Marker {
   claim is_on_track(@share, @marks, @to_visit, @passed_on)
 
 pub spec fn Marker.has_marked(self, address: Address) -> Bool { is_marked(@share, @marks, address) }
+
+pub spec fn Marker.has_marked_page(self, page: Size) -> Bool {
+  opaque
+  any address: Address { @layout.page_of(address) == page and @has_marked(address) }
+}
+
+// Whether these are the pages of this machine's memory on which it has marked something.
+pub spec fn Marker.has_marked_just(self, pages: BitSet) -> Bool {
+  every address: Address {
+    if @share.offset_of(address) is some(offset) {
+      pages.has(@layout.page_of(offset)) == @has_marked_page(@layout.page_of(address))
+    }
+  }
+}
 
 pub spec fn Marker.has_passed_on(self, address: Address) -> Bool {
   has_bit_for(@passed_on, address)
@@ -164,10 +180,25 @@ pub inline fn Marker.trace(edit self, words: [u64], locate: fn(Address) -> Size?
 
 // Returns the pages of this machine's memory that have a mark. Each cell of a survivor has one.
 pub fn Marker.marked_pages(self) -> BitSet {
-  var pages = BitSet.new(), next_page = 0
+  claim @has_marked_just(result)
+
+  var pages = BitSet.new(), next_page: Size = 0
   while @marks.first_from(@layout.page_start(next_page)) is some(offset) {
+    invariant every page: Size {
+      pages.has(page) == (page < next_page and has_mark_on(@layout, @marks, page))
+    }
+
     pages.add(@layout.page_of(offset))
     next_page = @layout.page_of(offset) + 1
+  }
+
+  prove every address: Address {
+    if @share.offset_of(address) is some(offset) {
+      has_mark_on(@layout, @marks, @layout.page_of(offset))
+        == @has_marked_page(@layout.page_of(address))
+    }
+  } by {
+    marks_are_on_their_own_page(self, address)
   }
 
   pages

@@ -58,6 +58,11 @@ pub spec fn Marking.has_no_work_left(self) -> Bool {
 
 pub spec fn Marking.has_marked(self, address: Address) -> Bool { @scene([]).is_marked(address) }
 
+pub spec fn Marking.has_marked_page(self, page: Size) -> Bool {
+  opaque
+  any address: Address { @layout.page_of(address) == page and @has_marked(address) }
+}
+
 // Marks all that the roots reach. There has to be a decision for each modified page, in ascending
 // order. The pages that are sent back are clean afterward.
 pub fn mark(

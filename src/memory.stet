@@ -143,7 +143,7 @@ fn Memory.write_back(edit self, page: Size) {
 }
 
 // Returns the page's server, and the offset at which the page starts there.
-pub fn Memory.place_at_home(self, page: Size) -> (Size, Size) {
+fn Memory.place_at_home(self, page: Size) -> (Size, Size) {
   claim every address: Address {
     distance = @layout.offset_at_home(address) - result.1
     is_there = @layout.home(address) == result.0 and 0 <= distance < @layout.page_words()

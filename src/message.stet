@@ -88,17 +88,40 @@ pub fn decode(bytes: [u8]) -> Message fails cursor.Error {
 // A request to sweep is this byte, and then a flag for each of the server's stale pages.
 const sweep_command: u8 = 's'
 
-pub fn encode_sweep(are_dead: [Bool]) -> List<u8> { [sweep_command] + encode_flags(are_dead) }
+pub spec fn flag_at(bytes: [u8], at: Int) -> Bool {
+  opaque
+  number_at(bytes, at, 1) == 1
+}
+
+pub fn encode_sweep(are_dead: [Bool]) -> List<u8> {
+  claim result.size >= 1 and every at, is_dead in are_dead { flag_at(result[1..], at) == is_dead }
+
+  [sweep_command] + encode_flags(are_dead)
+}
 
 pub fn decode_sweep(bytes: [u8], count: Size) -> List<Bool> { decode_flags(bytes[1..], count) }
 
 // Each flag takes a bit. Their number isn't sent, since both machines know it.
 pub fn encode_flags(flags: [Bool]) -> List<u8> {
+  claim every at, flag in flags { flag_at(result, at) == flag }
+
   var out = Writer.new()
-  for flag in flags { wire.put_bits(edit out, Int(flag), 1) }
+  for _at, flag in flags {
+    invariant out.position() == _at
+    invariant every data: List<u8> {
+      if codes.begins_with(data, out) {
+        every done in 0.._at { flag_at(data, done) == flags[done] }
+      }
+    }
+
+    wire.put_bits(edit out, Int(flag), 1)
+  }
+
   wire.finish(out)
 }
 
 pub fn decode_flags(bytes: [u8], count: Size) -> List<Bool> {
+  claim result.size == count and every at, flag in result { flag == flag_at(bytes, at) }
+
   List.filled_by(count, at => (bytes[at / 8] >> (at % 8)) & 1 == 1)
 }

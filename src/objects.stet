@@ -74,6 +74,9 @@ fn ObjectHeap.place(edit self, words: Size) -> Address {
 
 pub fn ObjectHeap.free(edit self, pages: [Size]) {
   claim @memory.has_erased(old @memory, pages)
+  claim every page: Size {
+    @space.in_use.has(page) == ((old @space).in_use.has(page) and not pages.has(page))
+  }
 
   var in_use = copy @space.in_use
   for _at, page in pages {

@@ -59,6 +59,11 @@ pub type Replay {
 
 spec fn Replay.graph(self) -> Graph { @heap.memory.graph(@roots.keys()) }
 
+// Whether a pause now would have to free the page.
+spec fn Replay.is_to_free(self, page: Size) -> Bool {
+  @sweeps and @heap.space.in_use.has(page) and not @graph().reaches_page(page)
+}
+
 pub fn Replay.new(
   layout: Layout,
   cache_pages: Capacity,
@@ -97,8 +102,22 @@ pub fn Replay.pause(edit self) -> Outcome {
   claim every name, object in @objects { (old @objects).get(name) == object }
   claim result.survivors == @objects.size
 
-  // The next pause starts from the same data and the same roots.
-  claim @heap.memory.loses_nothing(old @heap.memory), @roots == old @roots
+  // A sweep frees each page in use that the trace doesn't reach, and no other.
+  claim every page: Size {
+    @heap.space.in_use.has(page)
+      == ((old @heap).space.in_use.has(page) and not (old self).is_to_free(page))
+  }
+
+  // No machine keeps anything of a freed page. Apart from that, the next pause starts from the same
+  // data and the same roots.
+  claim @heap.memory.layout == old @heap.memory.layout, @roots == old @roots
+  claim every address: Address {
+    if (old self).is_to_free(@heap.memory.layout.page_of(address)) {
+      @heap.memory.word_at_home(address) == 0 and @heap.memory.cache.word(address) is none
+    } else {
+      @heap.memory.word(address) == (old @heap.memory).word(address)
+    }
+  }
 
   // Each modified page is handled once, by a method whose estimate is no higher than the other's.
   claim every page: Size {
@@ -108,7 +127,8 @@ pub fn Replay.pause(edit self) -> Outcome {
 
   claim every decision in result.decisions {
     decision.is_cheapest()
-      and @heap.memory.cache.is_modified(decision.page) == (decision.method is :trace_here)
+      and @heap.memory.cache.is_modified(decision.page)
+        == (decision.method is :trace_here and not (old self).is_to_free(decision.page))
   }
 
   @pauses += 1
@@ -117,6 +137,7 @@ pub fn Replay.pause(edit self) -> Outcome {
   decisions = plan.decide(@heap.memory.layout, @heap.memory.cache)
   marked = marking.mark(edit @heap.memory, @roots.keys(), decisions, @settings)
   drop_unmarked(edit @objects, marked, @heap.memory)
+  prove every page: Size { marked.has_marked_page(page) == newest.reaches_page(page) }
   sweep: Sweep? = if @sweeps { @sweep(marked) } else { none }
   Outcome {
     pause_number: @pauses,
@@ -143,6 +164,8 @@ fn drop_unmarked(edit objects: Map<Text, Object>, marked: Marking, memory: Memor
 
 // Call this once the objects that weren't marked have been dropped.
 fn Replay.sweep(edit self, marked: Marking) -> Sweep {
+  proved require marked.fits(@heap.memory), marked.has_no_work_left()
+
   layout = @heap.memory.layout
   verdict = sweeping.judge(marked, @heap.memory, @heap.space.in_use.list())
   @heap.free(verdict.dead_pages)

@@ -276,7 +276,8 @@ fn Twins.pause(edit self) {
   }
 
   for page, is_used in @shelves.is_used {
-    (home, start) = memory.place_at_home(page)
+    address = shape.page_start(page)
+    (home, start) = (shape.home(address), shape.offset_at_home(address))
     is_zeros = memory.servers[home][start..start + shape.page_words()].all(word => word == 0)
     expect is_used or (is_zeros and not memory.cache.has(page))
   }

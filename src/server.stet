@@ -2,7 +2,7 @@
 import bitset { BitSet }
 import ./layout { Address, Layout }
 import ./marker { Marker }
-import ./message { Briefing, Message }
+import ./message { Briefing, Message, flag_at }
 import ./network { Network }
 import ./routing { Batch }
 import ./spec/mail { has_worked, is_true }
@@ -175,14 +175,76 @@ fn Server.spend_credit(self, batches: [Batch], edit network: Network) {
   }
 }
 
+pub spec fn Server.is_stale(self, page: Int) -> Bool {
+  @stale_pages is some(pages) and pages.has(page)
+}
+
+pub proof fn the_kept_pages_are_stale(server: Server, address: Address) {
+  spec shape = server.pause.graph.layout
+
+  require server.is_briefed(), shape.home(address) == server.number
+
+  claim server.is_stale(shape.page_of(shape.offset_at_home(address)))
+    == server.pause.is_kept(address)
+}
+
+pub spec fn Server.stale_before(self, page: Int) -> Int {
+  decreases page
+  claim result >= 0
+
+  if page <= 0 { 0 } else { @stale_before(page - 1) + Int(@is_stale(page - 1)) }
+}
+
+// A stale page is judged by the request, and any other by this server's marks.
+pub spec fn Server.has_answered(self, request: [u8], page_count: Int, answer: [u8]) -> Bool {
+  request.size >= 1
+    and (every page in 0..page_count {
+      if @is_stale(page) {
+        flag_at(answer, page) == flag_at(request[1..], @stale_before(page))
+      }
+    })
+    and every address: Address {
+      if @pause.offset_on(@number, address) is some(offset)
+          and @layout.page_of(offset) < page_count {
+        flag_at(answer, @layout.page_of(offset))
+          == not @marker.has_marked_page(@layout.page_of(address))
+      }
+    }
+}
+
 // Answers the main computer's request to sweep, with whether each of its pages is free.
 pub fn Server.sweep(self, request: [u8], page_count: Size) -> List<u8> {
-  briefed = @stale_pages else panic("marking ends only once each server has had its briefing")
-  stale_pages = briefed.list()
+  claim @has_answered(request, page_count, result)
+
+  stale_pages = @stale_pages else panic("marking ends only once each server has had its briefing")
+  are_dead = message.decode_sweep(request, stale_pages.count())
   marked_pages = @marker.marked_pages()
-  var are_free = List.filled_by(page_count, page => not marked_pages.has(page))
-  for at, is_dead in message.decode_sweep(request, stale_pages.size) {
-    are_free[stale_pages[at]] = is_dead
+  var are_free = List<Bool>(), next = 0
+  for page in 0..page_count {
+    invariant are_free.size == page, next == @stale_before(page)
+    invariant every done, is_free in are_free {
+      is_free
+        == if @is_stale(done) {
+          flag_at(request[1..], @stale_before(done))
+        } else {
+          not marked_pages.has(done)
+        }
+    }
+
+    if stale_pages.has(page) {
+      are_free.push(are_dead[next])
+      next += 1
+    } else {
+      are_free.push(not marked_pages.has(page))
+    }
+  }
+
+  prove every address: Address {
+    if @pause.offset_on(@number, address) is some(offset) {
+      not @is_stale(@layout.page_of(offset))
+        and marked_pages.has(@layout.page_of(offset))
+          == @marker.has_marked_page(@layout.page_of(address))
+    }
   }
 
   message.encode_flags(are_free)

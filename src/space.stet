@@ -15,6 +15,8 @@ pub type Space {
 
 // All the other pages below `limit` are free.
 pub fn Space.new(take in_use: BitSet, limit: Size) -> Space {
+  claim identical(result.in_use, in_use)
+
   var run_ends = List<Size>(), lengths = List<Size>(), start = 0
   while start < limit {
     end = in_use.first_from(start) else limit

@@ -3,42 +3,103 @@
 // Each machine judges the pages that were its to trace, by its own marks. The main computer tells
 // each server how its stale pages fared, and the server answers for all of its pages. There's just
 // one message each way, so they need no credit.
+part proofs/sweeping
+
+import bitset { BitSet }
+import ./layout { Address, Layout, an_offset_is_at_home, pages_stay_apart }
 import ./marking { Marking }
 import ./memory { Memory }
-import ./message
+import ./message { flag_at }
 import ./network
+import ./server { Server, the_kept_pages_are_stale }
 
 // The pages to free, and all the bytes that it took to find them.
 pub data Verdict { dead_pages: List<Size>, bytes_sent: Int }
 
 pub fn judge(marked: Marking, memory: Memory, in_use: [Size]) -> Verdict {
-  layout = memory.layout
-  var answers = List<List<Bool>>(), bytes_sent = 0
-  for number, are_dead in judge_on_main(marked, memory) {
-    page_count = layout.page_of(memory.servers[number].size)
-    request = message.encode_sweep(are_dead)
-    answer = marked.servers[number].sweep(request, page_count)
-    bytes_sent += network.with_headers(request.size) + network.with_headers(answer.size)
-    answers.push(message.decode_flags(answer, page_count))
+  proved require marked.fits(memory), marked.has_no_work_left()
+  claim every page: Size {
+    result.dead_pages.has(page) == (in_use.has(page) and not marked.has_marked_page(page))
   }
 
-  dead_pages = in_use.filter(page => {
-    (home, start) = memory.place_at_home(page)
-    answers[home][layout.page_of(start)]
-  })
-
-  Verdict { dead_pages, bytes_sent }
-}
-
-// Returns, for each server, whether each of its pages that were traced here has no marks.
-fn judge_on_main(marked: Marking, memory: Memory) -> List<List<Bool>> {
   layout = memory.layout
   marked_frames = marked.main_marker.marked_pages()
-  var are_dead = List.filled(memory.servers.size, List<Bool>())
-  for page in marked.kept_pages.list() {
-    start = layout.page_start(page)
-    offset = memory.cache.offset_of(start) else panic("a page that was traced here is in the cache")
-    are_dead[layout.home(start)].push(not marked_frames.has(layout.page_of(offset)))
+  var answers = List<List<Bool>>(), bytes_sent = 0
+  for number, server in marked.servers {
+    invariant answers.size == number
+    invariant every done, answer in answers { is_right_answer(marked, layout, done, answer) }
+
+    page_count = layout.page_of(memory.servers[number].size)
+    are_dead = judge_on_main(marked, memory, marked_frames, number, page_count)
+    request = message.encode_sweep(are_dead)
+    answer = server.sweep(request, page_count)
+    bytes_sent += network.with_headers(request.size) + network.with_headers(answer.size)
+    are_free = message.decode_flags(answer, page_count)
+    proof the_answer_is_right(marked, number, are_dead, request, answer, are_free)
+    answers.push(are_free)
+  }
+
+  Verdict { dead_pages: free_among(in_use, layout, answers, proof_only(marked)), bytes_sent }
+}
+
+fn free_among(
+  pages: [Size],
+  layout: Layout,
+  answers: [List<Bool>],
+  marked: ProofOnly<Marking>,
+) -> List<Size> {
+  proved require every number, answer in answers { is_right_answer(marked, layout, number, answer) }
+  claim every page: Size {
+    result.has(page) == (pages.has(page) and not marked.has_marked_page(page))
+  }
+
+  var found = List<Size>()
+  for page in pages {
+    start: Address = layout.page_start(page)
+    is_free = answers[layout.home(start)][layout.page_of(layout.offset_at_home(start))]
+    prove layout.page_of(start) == page
+    prove is_right_answer(marked, layout, layout.home(start), answers[layout.home(start)])
+    prove is_free == not marked.has_marked_page(page)
+    if is_free { found.push(page) }
+  }
+
+  found
+}
+
+// Returns whether each of the server's pages that were traced here has no marks.
+fn judge_on_main(
+  marked: Marking,
+  memory: Memory,
+  marked_frames: BitSet,
+  server: Size,
+  page_count: Size,
+) -> List<Bool> {
+  proved require marked.fits(memory), marked.has_no_work_left(), server < marked.servers.size
+  proved require marked.main_marker.has_marked_just(marked_frames)
+  require server < memory.layout.servers
+  claim is_right_request(marked, memory.layout, marked.servers[server], page_count, result)
+
+  layout = memory.layout
+  var are_dead = List<Bool>()
+  for page in 0..page_count {
+    invariant is_right_request(marked, layout, marked.servers[server], page, are_dead)
+
+    start = layout.address_of(server, layout.page_start(page))
+    proof an_offset_is_at_home(layout, server, layout.page_start(page), start)
+    prove marked.servers[server].is_stale(page) == marked.kept_pages.has(layout.page_of(start))
+    prove every address: Address {
+      if layout.home(address) == server and layout.page_of(layout.offset_at_home(address)) == page {
+        layout.page_of(address) == layout.page_of(start)
+      }
+    } by {
+      pages_stay_apart(layout, address, start)
+    }
+
+    if marked.kept_pages.has(layout.page_of(start)) {
+      offset =
+        memory.cache.offset_of(start) else panic("a page that was traced here is in the cache")
+      are_dead.push(not marked_frames.has(layout.page_of(offset)))
+    }
   }
 
   are_dead

@@ -1,4 +1,3 @@
-import ./layout { Layout }
 import ./network { Settings }
 import ./objects { ObjectHeap }
 import ./plan { Decision, Method }

@@ -62,3 +62,23 @@ pub proof fn a_page_has_its_place_to_itself(layout: Layout, start: Address, othe
   a_page_stays_whole(layout, other)
   pages_stay_apart(layout, start, other)
 }
+
+pub proof fn an_offset_is_at_home(layout: Layout, server: Size, offset: Size, address: Address) {
+  require server < layout.servers, address == layout.address_at(server, offset)
+  claim layout.home(address) == server, layout.offset_at_home(address) == offset
+
+  stripe = 1 << layout.stripe_shift
+  shifts_divide(layout, address)
+  prove address / stripe == offset / stripe * layout.servers + server
+  prove address % stripe == offset % stripe
+}
+
+// The same step within a page can be taken from the same place on any other page.
+pub proof fn pages_are_alike(layout: Layout, from: Size, to: Size, elsewhere: Size) {
+  require layout.page_of(to) == layout.page_of(from),
+    layout.within_page(elsewhere) == layout.within_page(from)
+
+  spec moved = elsewhere + (to - from)
+  claim moved >= 0 and moved >> layout.page_shift == layout.page_of(elsewhere)
+  claim if elsewhere < max_heap_words { moved < max_heap_words }
+}

@@ -41,3 +41,34 @@ proof fn the_first_messages_are_on_track(
     }
   }
 }
+
+pub proof fn a_page_is_marked_by_its_owner(marked: Marking, address: Address) {
+  spec shape = marked.layout
+  spec page = shape.page_of(address)
+
+  require shape.home(address) < marked.servers.size
+
+  claim marked.has_marked_page(page)
+    == if marked.kept_pages.has(page) {
+      marked.main_marker.has_marked_page(page)
+    } else {
+      marked.servers[shape.home(address)].marker.has_marked_page(page)
+    }
+
+  prove every other: Address {
+    if shape.page_of(other) == page { shape.home(other) == shape.home(address) }
+  } by {
+    layout.pages_stay_apart(shape, other, address)
+  }
+
+  prove every other: Address {
+    if shape.page_of(other) == page {
+      marked.has_marked(other)
+        == if marked.kept_pages.has(page) {
+          marked.main_marker.has_marked(other)
+        } else {
+          marked.servers[shape.home(address)].marker.has_marked(other)
+        }
+    }
+  }
+}

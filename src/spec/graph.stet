@@ -25,6 +25,12 @@ pub spec fn Graph.reaches(self, address: Address) -> Bool {
   any steps: Steps { @reaches_within(steps.count, address) }
 }
 
+// Whether the page has a cell that the trace reaches. Each part of an object is a cell.
+pub spec fn Graph.reaches_page(self, page: Size) -> Bool {
+  opaque
+  any address: Address { @layout.page_of(address) == page and @reaches(address) }
+}
+
 spec fn Graph.reaches_within(self, steps: Int, address: Address) -> Bool {
   decreases steps
 

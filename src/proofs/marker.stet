@@ -1,0 +1,39 @@
+// Why a machine can tell from its marks which of the heap's pages have anything alive on them.
+part of marker
+
+spec fn has_mark_on(layout: Layout, marks: BitSet, page: Size) -> Bool {
+  opaque
+  any offset: Size { layout.page_of(offset) == page and marks.has(offset) }
+}
+
+proof fn marks_are_on_their_own_page(marker: Marker, address: Address) {
+  spec shape = marker.layout
+  claim if marker.share.offset_of(address) is some(offset) {
+    has_mark_on(shape, marker.marks, shape.page_of(offset))
+      == marker.has_marked_page(shape.page_of(address))
+  }
+
+  if marker.share.offset_of(address) is some(offset) {
+    prove every other: Size {
+      if shape.page_of(other) == shape.page_of(offset) and marker.marks.has(other) {
+        marker.has_marked_page(shape.page_of(address))
+      }
+    } by {
+      prove shape.within_page(offset) == shape.within_page(address)
+      layout.pages_are_alike(shape, offset, other, address)
+      prove shape.page_of(address + other - offset) == shape.page_of(address)
+      prove marker.has_marked(address + other - offset)
+    }
+
+    prove every other: Address {
+      if shape.page_of(other) == shape.page_of(address) and marker.has_marked(other) {
+        has_mark_on(shape, marker.marks, shape.page_of(offset))
+      }
+    } by {
+      prove shape.within_page(offset) == shape.within_page(address)
+      prove marker.share.offset_of(other) == offset + (other - address)
+      layout.pages_are_alike(shape, address, other, offset)
+      prove shape.page_of(offset + (other - address)) == shape.page_of(offset)
+    }
+  }
+}
