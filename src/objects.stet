@@ -86,7 +86,7 @@ pub fn ObjectHeap.free(edit self, pages: [Size]) {
     in_use.remove(page)
   }
 
-  @space = Space.new(in_use, @memory.layout.max_pages())
+  @space = Space.new(in_use, @space.limit)
 }
 
 // The new object's slots are empty, and all of its data is written.
