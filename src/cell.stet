@@ -14,6 +14,7 @@ pub data Header {
 // The fields are as narrow as the page size allows, since a small word is cheap to send.
 pub fn Header.pack(self, layout: Layout) -> u64 {
   require @links < @words <= layout.page_words()
+  claim (result % 2 == 1) == @continues
 
   u64((((@words << layout.page_shift) + @links) << 1) + Int(@continues))
 }

@@ -47,8 +47,11 @@ pub spec fn Memory.loses_nothing(self, before: Memory) -> Bool {
   }
 }
 
-// Whether these pages are now zeros on their servers and gone from the cache, and the rest are as
-// they were.
+pub spec fn Memory.has_nothing_at(self, address: Address) -> Bool {
+  @word_at_home(address) == 0 and @cache.word(address) is none
+}
+
+// Whether no machine has anything of these pages now, and the rest are as they were.
 pub spec fn Memory.has_erased(self, before: Memory, pages: [Size]) -> Bool {
   if before.is_coherent() {
     @is_coherent()
@@ -59,7 +62,7 @@ pub spec fn Memory.has_erased(self, before: Memory, pages: [Size]) -> Bool {
       })
       and every address: Address {
         if pages.has(@layout.page_of(address)) {
-          @word_at_home(address) == 0 and @word(address) == 0
+          @has_nothing_at(address)
         } else {
           @word(address) == before.word(address)
         }

@@ -1,4 +1,6 @@
 // Allocates objects in the paged memory, and reads and writes their fields.
+part proofs/objects
+
 import bitset { BitSet }
 import splitmix
 import ./cache { Capacity }
@@ -6,6 +8,7 @@ import ./cell { Header }
 import ./layout { Address, Layout, max_heap_words, word_bytes }
 import ./memory { Memory }
 import ./space { Space }
+import ./spec/graph { Graph, a_link_is_followed }
 
 pub type Object { pub readonly address: Address, links: Size, data_bytes: Size }
 
@@ -26,6 +29,78 @@ pub type ObjectHeap {
   data_state: u64 = 0,  // Generates the data, so that it doesn't compress unrealistically well.
 }
 
+// The object has the words from its address up to here.
+pub spec fn Object.end(self, layout: Layout) -> Int {
+  opaque
+  fields = @links + @data_bytes.ceil_div(word_bytes)
+  @address + fields + max(fields.ceil_div(layout.page_words() - 1), 1)
+}
+
+pub spec fn Object.has(self, address: Address, layout: Layout) -> Bool {
+  @address <= address < @end(layout)
+}
+
+pub spec fn Object.is_apart_from(self, other: Object, layout: Layout) -> Bool {
+  @end(layout) <= other.address or other.end(layout) <= @address
+}
+
+// An object starts a page, or else is all on one.
+pub spec fn Object.is_well_placed(self, layout: Layout) -> Bool {
+  opaque
+  @address < @end(layout)
+    and (layout.within_page(@address) == 0
+      or layout.within_page(@address) + @end(layout) - @address <= layout.page_words())
+}
+
+// Whether a new object can't be given this word.
+pub spec fn ObjectHeap.is_taken(self, address: Address) -> Bool {
+  layout = @memory.layout
+  @space.in_use.has(layout.page_of(address))
+    and not (layout.within_page(@top) > 0
+      and layout.page_of(@top) == layout.page_of(address)
+      and @top <= address)
+}
+
+// Whether each of the object's cells but the last says that the object goes on.
+spec fn is_chained(memory: Memory, object: Object) -> Bool {
+  every address: Address { is_chained_at(memory, object, address) }
+}
+
+spec fn is_chained_at(memory: Memory, object: Object, address: Address) -> Bool {
+  layout = memory.layout
+  if layout.within_page(address) == 0
+      and object.address <= address
+      and address + layout.page_words() < object.end(layout) {
+    memory.word(address) % 2 == 1
+  }
+}
+
+pub spec fn ObjectHeap.holds(self, object: Object) -> Bool {
+  opaque
+  object.is_well_placed(@memory.layout) and is_chained(@memory, object) and every address: Address {
+    if object.has(address, @memory.layout) { @is_taken(address) }
+  }
+}
+
+// Whether nothing has changed but fields, none of which is the first word of a page.
+pub spec fn ObjectHeap.has_same_cells(self, before: ObjectHeap) -> Bool {
+  @memory.is_coherent()
+    and @memory.layout == before.memory.layout
+    and identical(@space, before.space)
+    and @top == before.top
+    and every address: Address {
+      if @memory.layout.within_page(address) == 0 {
+        @memory.word(address) == before.memory.word(address)
+      }
+    }
+}
+
+pub spec fn ObjectHeap.has_freed(self, before: ObjectHeap, pages: [Size]) -> Bool {
+  @memory.has_erased(before.memory, pages) and @top == before.top and every page: Size {
+    @space.in_use.has(page) == (before.space.in_use.has(page) and not pages.has(page))
+  }
+}
+
 pub fn ObjectHeap.new(layout: Layout, cache_pages: Capacity) -> ObjectHeap {
   claim result.memory.is_coherent()
 
@@ -41,6 +116,10 @@ fn Object.fields(self) -> Int { @links + @data_bytes.ceil_div(word_bytes) }
 fn fields_per_cell(layout: Layout) -> Int { layout.page_words() - 1 }
 
 fn Object.field_address(self, layout: Layout, field: Size) -> Address {
+  claim if @is_well_placed(layout) and field < @links + @data_bytes.ceil_div(word_bytes) {
+    layout.within_page(result) != 0
+  }
+
   per_cell = fields_per_cell(layout)
   if field < per_cell { return @address + 1 + field }
   @address + layout.page_start(field / per_cell) + 1 + field % per_cell
@@ -57,6 +136,23 @@ pub fn Object.words(self, layout: Layout) -> Int { @fields() + @page_count(layou
 // Returns where a new object of this size goes: right after the last one if it fits on that page,
 // and otherwise on the first run of enough free pages.
 fn ObjectHeap.place(edit self, words: Size) -> Address {
+  require words >= 1
+  spec shape = (old @memory).layout
+  claim identical(@memory, old @memory)
+  claim if fails { identical(self, old self) }
+  claim if succeeds {
+    @top == result + words
+      and (shape.within_page(result) == 0
+        or shape.within_page(result) + words <= shape.page_words())
+      and every address: Address {
+        if result <= address < result + words {
+          @is_taken(address) and not (old self).is_taken(address)
+        } else {
+          @is_taken(address) or not (old self).is_taken(address)
+        }
+      }
+  }
+
   layout = @memory.layout
   taken = layout.within_page(@top)
   fits_here =
@@ -65,18 +161,31 @@ fn ObjectHeap.place(edit self, words: Size) -> Address {
     @top
   } else {
     first = @space.take_run(words.ceil_div(layout.page_words())) else fail Refusal.heap_is_full
+    proof a_run_has_the_words(layout, first, words)
     layout.page_start(first)
   }
 
   @top = address + words
+  prove if not fits_here and layout.within_page(@top) > 0 {
+    not (old @space).in_use.has(layout.page_of(@top))
+  }
+
+  prove every page: Size { @space.in_use.has(page) or not (old @space).in_use.has(page) }
+  prove if fits_here {
+    every word: Address {
+      if address <= word < address + words { layout.page_of(word) == layout.page_of(address) }
+    }
+  }
+
+  prove if fits_here and layout.within_page(@top) > 0 {
+    layout.page_of(@top) == layout.page_of(address)
+  }
+
   address
 }
 
 pub fn ObjectHeap.free(edit self, pages: [Size]) {
-  claim @memory.has_erased(old @memory, pages)
-  claim every page: Size {
-    @space.in_use.has(page) == ((old @space).in_use.has(page) and not pages.has(page))
-  }
+  claim @has_freed(old self, pages)
 
   var in_use = copy @space.in_use
   for _at, page in pages {
@@ -92,33 +201,86 @@ pub fn ObjectHeap.free(edit self, pages: [Size]) {
 // The new object's slots are empty, and all of its data is written.
 pub fn ObjectHeap.allocate(edit self, links: Size, data_bytes: Size) -> Object {
   claim if (old @memory).is_coherent() { @memory.is_coherent() }
+  claim @memory.layout == old @memory.layout
+  claim if (old @memory).is_coherent() and succeeds { @holds(result) }
+
+  // It overlaps no other object, and leaves each one's cells chained together.
+  claim if (old @memory).is_coherent() {
+    every other: Object {
+      if (old self).holds(other) {
+        @holds(other) and (fails or other.is_apart_from(result, @memory.layout))
+      }
+    }
+  }
 
   layout = @memory.layout
   shape = Object { address: 0, links, data_bytes }
   if shape.fields() >= max_heap_words { fail Refusal.heap_is_full }
-  cells = shape.page_count(layout)
-  address = @place(shape.words(layout))
-  while layout.page_start(@memory.page_count) < @top { @memory.add_page() }
+  object = Object { ..shape, address: @place(shape.words(layout)) }
+  prove object.end(layout) == @top and object.is_well_placed(layout)
+  spec placed = self
+  while layout.page_start(@memory.page_count) < @top {
+    invariant @memory.loses_nothing(old @memory), @memory.layout == layout
 
-  object = Object { ..shape, address }
-  per_cell = fields_per_cell(layout)
+    @memory.add_page()
+  }
+
+  write_headers(edit @memory, object)
+  @write(object, 0, data_bytes)
+  prove if (old @memory).is_coherent() { is_chained(@memory, object) }
+  prove every address: Address { @is_taken(address) == placed.is_taken(address) }
+  prove every other: Object {
+    if (old @memory).is_coherent() and (old self).holds(other) {
+      @holds(other) and other.is_apart_from(object, layout)
+    }
+  } by {
+    a_new_object_leaves_room(old self, self, object, other)
+  }
+
+  object
+}
+
+fn write_headers(edit memory: Memory, object: Object) {
+  spec shape = (old memory).layout
+  proved require object.is_well_placed(shape)
+  claim memory.layout == shape
+  claim if (old memory).is_coherent() {
+    memory.is_coherent() and is_chained(memory, object) and every address: Address {
+      object.has(address, shape) or memory.word(address) == (old memory).word(address)
+    }
+  }
+
+  layout = memory.layout
+  (cells, per_cell) = (object.page_count(layout), fields_per_cell(layout))
+  proof each_page_has_one_cell(object, layout, cells)
   for index in 0..cells {
+    invariant memory.layout == shape
+    invariant if (old memory).is_coherent() {
+      memory.is_coherent() and every address: Address {
+        (object.has(address, shape) or memory.word(address) == (old memory).word(address))
+          and (address >= object.address + index * shape.page_words()
+            or is_chained_at(memory, object, address))
+      }
+    }
+
     first_field = index * per_cell
     header = Header {
       words: 1 + min(object.fields() - first_field, per_cell),
-      links: (links - first_field).clamp(0, per_cell),
+      links: (object.links - first_field).clamp(0, per_cell),
       continues: index + 1 < cells,
     }
 
-    @memory.store(address + layout.page_start(index), header.pack(layout))
+    start: Address = object.address + layout.page_start(index)
+    proof a_cell_is_on_one_page(object, layout, cells, index, start)
+    memory.store(start, header.pack(layout))
   }
-
-  @write(object, 0, data_bytes)
-  object
 }
 
 pub fn ObjectHeap.set_link(edit self, object: Object, slot: Size, target: Object?) {
   claim if (old @memory).is_coherent() { @memory.is_coherent() }
+  claim if (old @memory).is_coherent() and object.is_well_placed(old @memory.layout) {
+    @has_same_cells(old self)
+  }
 
   if slot >= object.links { fail Refusal.no_such_slot }
   @memory.store(object.field_address(@memory.layout, slot), cell.link_to(target?.address))
@@ -127,6 +289,10 @@ pub fn ObjectHeap.set_link(edit self, object: Object, slot: Size, target: Object
 // Gives a new value to each word that holds one of these bytes of the object's data.
 pub fn ObjectHeap.write(edit self, object: Object, offset: Size, bytes: Size) {
   claim if (old @memory).is_coherent() { @memory.is_coherent() }
+  claim @memory.layout == old @memory.layout
+  claim if (old @memory).is_coherent() and object.is_well_placed(old @memory.layout) {
+    @has_same_cells(old self)
+  }
 
   if offset + bytes > object.data_bytes { fail Refusal.outside_data }
   if bytes == 0 { return }
@@ -138,7 +304,7 @@ pub fn ObjectHeap.write(edit self, object: Object, offset: Size, bytes: Size) {
 
 // Brings each of the object's pages into the cache.
 pub fn ObjectHeap.read(edit self, object: Object) {
-  claim if (old @memory).is_coherent() { @memory.is_coherent() }
+  claim if (old @memory).is_coherent() { @has_same_cells(old self) }
 
   for index in 0..object.page_count(@memory.layout) {
     _ = @memory.load(object.address + @memory.layout.page_start(index))

@@ -5,7 +5,7 @@ import ./layout { Address, Layout, word_bytes }
 import ./marking { Marking }
 import ./memory { Memory }
 import ./network { Settings, Traffic }
-import ./objects { Object, ObjectHeap }
+import ./objects { Object, ObjectHeap, each_part_is_reached, freeing_other_pages_leaves_it }
 import ./plan { Decision }
 import ./spec/graph { Graph }
 import ./sweeping
@@ -56,6 +56,14 @@ pub type Replay {
   pauses: Int = 0,
 }
   claim @heap.memory.is_coherent()
+
+  // Each object that hasn't been collected has all of its words on pages in use, and to itself.
+  claim every _, object in @objects { @heap.holds(object) }
+  claim every name, object in @objects {
+    every other_name, other in @objects {
+      name == other_name or object.is_apart_from(other, @heap.memory.layout)
+    }
+  }
 
 spec fn Replay.graph(self) -> Graph { @heap.memory.graph(@roots.keys()) }
 
@@ -113,7 +121,7 @@ pub fn Replay.pause(edit self) -> Outcome {
   claim @heap.memory.layout == old @heap.memory.layout, @roots == old @roots
   claim every address: Address {
     if (old self).is_to_free(@heap.memory.layout.page_of(address)) {
-      @heap.memory.word_at_home(address) == 0 and @heap.memory.cache.word(address) is none
+      @heap.memory.has_nothing_at(address)
     } else {
       @heap.memory.word(address) == (old @heap.memory).word(address)
     }
@@ -138,6 +146,17 @@ pub fn Replay.pause(edit self) -> Outcome {
   marked = marking.mark(edit @heap.memory, @roots.keys(), decisions, @settings)
   drop_unmarked(edit @objects, marked, @heap.memory)
   prove every page: Size { marked.has_marked_page(page) == newest.reaches_page(page) }
+  prove every _, object in @objects {
+    every address: Address {
+      if object.has(address, @heap.memory.layout) {
+        newest.reaches_page(@heap.memory.layout.page_of(address))
+      }
+    }
+  } by {
+    each_part_is_reached((old self).heap, newest, object, address)
+  }
+
+  prove every _, object in @objects { @heap.holds(object) }
   sweep: Sweep? = if @sweeps { @sweep(marked) } else { none }
   Outcome {
     pause_number: @pauses,
@@ -165,10 +184,43 @@ fn drop_unmarked(edit objects: Map<Text, Object>, marked: Marking, memory: Memor
 // Call this once the objects that weren't marked have been dropped.
 fn Replay.sweep(edit self, marked: Marking) -> Sweep {
   proved require marked.fits(@heap.memory), marked.has_no_work_left()
+  proved require every _, object in @objects {
+    every address: Address {
+      if object.has(address, @heap.memory.layout) {
+        marked.has_marked_page(@heap.memory.layout.page_of(address))
+      }
+    }
+  }
+
+  claim identical(self, Replay { ..old self, heap: @heap })
+  claim @heap.memory.layout == old @heap.memory.layout
+  claim every page: Size {
+    @heap.space.in_use.has(page)
+      == ((old @heap).space.in_use.has(page) and marked.has_marked_page(page))
+  }
+
+  claim every page: Size {
+    is_freed = (old @heap).space.in_use.has(page) and not marked.has_marked_page(page)
+    @heap.memory.cache.is_modified(page)
+      == ((old @heap.memory.cache).is_modified(page) and not is_freed)
+  }
+
+  claim every address: Address {
+    page = @heap.memory.layout.page_of(address)
+    if (old @heap).space.in_use.has(page) and not marked.has_marked_page(page) {
+      @heap.memory.has_nothing_at(address)
+    } else {
+      @heap.memory.word(address) == (old @heap.memory).word(address)
+    }
+  }
 
   layout = @heap.memory.layout
   verdict = sweeping.judge(marked, @heap.memory, @heap.space.in_use.list())
   @heap.free(verdict.dead_pages)
+  prove every _, object in @objects { @heap.holds(object) } by {
+    freeing_other_pages_leaves_it(old @heap, @heap, verdict.dead_pages, object)
+  }
+
   var words_alive = 0
   for _, object in @objects { words_alive += object.words(layout) }
   Sweep {
