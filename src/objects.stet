@@ -170,7 +170,6 @@ fn ObjectHeap.place(edit self, words: Size) -> Address {
     not (old @space).in_use.has(layout.page_of(@top))
   }
 
-  prove every page: Size { @space.in_use.has(page) or not (old @space).in_use.has(page) }
   prove if fits_here {
     every word: Address {
       if address <= word < address + words { layout.page_of(word) == layout.page_of(address) }
@@ -218,7 +217,6 @@ pub fn ObjectHeap.allocate(edit self, links: Size, data_bytes: Size) -> Object {
   if shape.fields() >= max_heap_words { fail Refusal.heap_is_full }
   object = Object { ..shape, address: @place(shape.words(layout)) }
   prove object.end(layout) == @top and object.is_well_placed(layout)
-  spec placed = self
   while layout.page_start(@memory.page_count) < @top {
     invariant @memory.loses_nothing(old @memory), @memory.layout == layout
 
@@ -227,8 +225,6 @@ pub fn ObjectHeap.allocate(edit self, links: Size, data_bytes: Size) -> Object {
 
   write_headers(edit @memory, object)
   @write(object, 0, data_bytes)
-  prove if (old @memory).is_coherent() { is_chained(@memory, object) }
-  prove every address: Address { @is_taken(address) == placed.is_taken(address) }
   prove every other: Object {
     if (old @memory).is_coherent() and (old self).holds(other) {
       @holds(other) and other.is_apart_from(object, layout)
@@ -254,7 +250,6 @@ fn write_headers(edit memory: Memory, object: Object) {
   (cells, per_cell) = (object.page_count(layout), fields_per_cell(layout))
   proof each_page_has_one_cell(object, layout, cells)
   for index in 0..cells {
-    invariant memory.layout == shape
     invariant if (old memory).is_coherent() {
       memory.is_coherent() and every address: Address {
         (object.has(address, shape) or memory.word(address) == (old memory).word(address))

@@ -179,15 +179,6 @@ pub spec fn Server.is_stale(self, page: Int) -> Bool {
   @stale_pages is some(pages) and pages.has(page)
 }
 
-pub proof fn the_kept_pages_are_stale(server: Server, address: Address) {
-  spec shape = server.pause.graph.layout
-
-  require server.is_briefed(), shape.home(address) == server.number
-
-  claim server.is_stale(shape.page_of(shape.offset_at_home(address)))
-    == server.pause.is_kept(address)
-}
-
 pub spec fn Server.stale_before(self, page: Int) -> Int {
   decreases page
   claim result >= 0

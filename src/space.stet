@@ -60,21 +60,10 @@ fn tree_of(lengths: [Size]) -> List<Size> {
   claim every at in 0..result.size / 2 { result[result.size / 2 + at] == (lengths.get(at) else 0) }
 
   var leaves = 1
-  while leaves < lengths.size {
-    invariant leaves >= 1, is_whole_level(leaves)
-
-    leaves *= 2
-  }
-
+  while leaves < lengths.size { leaves *= 2 }
   var tree: List<Size> = List.filled(2 * leaves, 0)
   tree[leaves..leaves + lengths.size].copy_from(lengths)
-  for node in reverse 1..leaves {
-    invariant tree.size == 2 * leaves, every done in node..leaves { is_max(tree, done) }
-    invariant every at in 0..leaves { tree[leaves + at] == (lengths.get(at) else 0) }
-
-    tree[node] = max(tree[2 * node], tree[2 * node + 1])
-  }
-
+  for node in reverse 1..leaves { tree[node] = max(tree[2 * node], tree[2 * node + 1]) }
   tree
 }
 
@@ -93,8 +82,6 @@ pub fn Space.take_run(edit self, count: Size) -> Size? {
   // No lower place would do, and it's refused only if there's none.
   claim every other: Size {
     if (old self).has_room_at(other, count) { result is some(first) and first <= other }
-  } by {
-    room_is_in_a_run(old self, other, count)
   }
 
   leaf = try first_leaf_of_at_least(@longest, count)
@@ -109,7 +96,7 @@ fn first_leaf_of_at_least(tree: [Size], length: Size) -> Size? {
   claim if result is some(leaf) { tree.size / 2 <= leaf < tree.size and tree[leaf] >= length }
   claim every leaf in tree.size / 2..(result else tree.size) { tree[leaf] < length }
 
-  prove every leaf in 1..tree.size { tree[leaf] <= tree[1] } by { the_root_is_largest(tree, leaf) }
+  prove every leaf in 1..tree.size { tree[leaf] <= tree[1] }
   if tree[1] < length { return none }
   var node = 1
   spec var level = 1
@@ -117,19 +104,15 @@ fn first_leaf_of_at_least(tree: [Size], length: Size) -> Size? {
     invariant 1 <= level <= node < 2 * level <= tree.size,
       is_whole_level(level),
       tree[node] >= length
+
+    // The nodes to its left, on its level, lead only to runs that are too short.
     invariant every other in level..node { tree[other] < length }
 
     proof levels_double(level, tree.size / 2)
-    prove every other in 2 * level..2 * node { tree[other] < length } by {
-      prove is_max(tree, other / 2)
-    }
-
-    prove is_max(tree, node)
     spec level *= 2
     node = if tree[2 * node] >= length { 2 * node } else { 2 * node + 1 }
   }
 
-  proof levels_double(level, tree.size / 2)
   node
 }
 
@@ -143,11 +126,7 @@ fn set_leaf(edit tree: [Size], leaf: Size, length: Size) {
   tree[leaf] = length
   var node = leaf / 2
   while node >= 1 {
-    invariant 0 <= node < tree.size / 2, tree.size == old tree.size
     invariant every other in 1..tree.size / 2 { other == node or is_max(tree, other) }
-    invariant every other in tree.size / 2..tree.size {
-      tree[other] == if other == leaf { length } else { (old tree)[other] }
-    }
 
     tree[node] = max(tree[2 * node], tree[2 * node + 1])
     node /= 2

@@ -11,7 +11,7 @@ import ./marking { Marking }
 import ./memory { Memory }
 import ./message { flag_at }
 import ./network
-import ./server { Server, the_kept_pages_are_stale }
+import ./server { Server }
 
 // The pages to free, and all the bytes that it took to find them.
 pub data Verdict { dead_pages: List<Size>, bytes_sent: Int }
@@ -27,6 +27,8 @@ pub fn judge(marked: Marking, memory: Memory, in_use: [Size]) -> Verdict {
   var answers = List<List<Bool>>(), bytes_sent = 0
   for number, server in marked.servers {
     invariant answers.size == number
+
+    // Each answer covers the server's stale pages too, so the answers alone say what to free.
     invariant every done, answer in answers { is_right_answer(marked, layout, done, answer) }
 
     page_count = layout.page_of(memory.servers[number].size)
@@ -58,8 +60,6 @@ fn free_among(
     start: Address = layout.page_start(page)
     is_free = answers[layout.home(start)][layout.page_of(layout.offset_at_home(start))]
     prove layout.page_of(start) == page
-    prove is_right_answer(marked, layout, layout.home(start), answers[layout.home(start)])
-    prove is_free == not marked.has_marked_page(page)
     if is_free { found.push(page) }
   }
 

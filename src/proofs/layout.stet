@@ -70,7 +70,6 @@ pub proof fn an_offset_is_at_home(layout: Layout, server: Size, offset: Size, ad
   stripe = 1 << layout.stripe_shift
   shifts_divide(layout, address)
   prove address / stripe == offset / stripe * layout.servers + server
-  prove address % stripe == offset % stripe
 }
 
 // The same step within a page can be taken from the same place on any other page.

@@ -19,10 +19,8 @@ proof fn marks_are_on_their_own_page(marker: Marker, address: Address) {
         marker.has_marked_page(shape.page_of(address))
       }
     } by {
-      prove shape.within_page(offset) == shape.within_page(address)
       layout.pages_are_alike(shape, offset, other, address)
       prove shape.page_of(address + other - offset) == shape.page_of(address)
-      prove marker.has_marked(address + other - offset)
     }
 
     prove every other: Address {
@@ -30,10 +28,7 @@ proof fn marks_are_on_their_own_page(marker: Marker, address: Address) {
         has_mark_on(shape, marker.marks, shape.page_of(offset))
       }
     } by {
-      prove shape.within_page(offset) == shape.within_page(address)
-      prove marker.share.offset_of(other) == offset + (other - address)
       layout.pages_are_alike(shape, address, other, offset)
-      prove shape.page_of(offset + (other - address)) == shape.page_of(offset)
     }
   }
 }

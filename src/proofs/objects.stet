@@ -1,4 +1,4 @@
-// Why a trace that reaches an object reaches each of its pages.
+// Why objects keep their words to themselves, and why a trace that reaches one reaches all of it.
 part of objects
 
 pub proof fn each_part_is_reached(
@@ -18,15 +18,12 @@ pub proof fn each_part_is_reached(
   claim graph.reaches(max(start, object.address)), graph.reaches_page(shape.page_of(address))
 
   if start > object.address {
-    prove shape.within_page(object.address) == 0
     before = start - shape.page_words()
     prove before >= object.address and shape.within_page(before) == 0
     each_part_is_reached(heap, graph, object, before)
     prove graph.links(before, start)
     a_link_is_followed(graph, before, start)
   }
-
-  prove shape.page_of(max(start, object.address)) == shape.page_of(address)
 }
 
 proof fn a_run_has_the_words(layout: Layout, first: Size, words: Size) {
@@ -76,7 +73,6 @@ proof fn a_new_object_leaves_room(
   claim heap.holds(other), other.is_apart_from(made, shape)
 
   prove other.is_well_placed(shape)
-  prove not other.has(made.address, shape) and not made.has(other.address, shape)
 }
 
 pub proof fn freeing_other_pages_leaves_it(

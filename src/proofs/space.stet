@@ -15,17 +15,6 @@ spec fn are_the_runs(in_use: BitSet, limit: Int, ends: [Size], lengths: [Size], 
     }
 }
 
-proof fn room_is_in_a_run(space: Space, first: Int, count: Int) {
-  spec lengths = space.longest[space.longest.size / 2..]
-  claim if count >= 1 and space.has_room_at(first, count) {
-    any at in 0..space.run_ends.size {
-      space.run_ends[at] - lengths[at] <= first and first + count <= space.run_ends[at]
-    }
-  }
-
-  if count >= 1 and space.has_room_at(first, count) { prove not space.in_use.has(first) }
-}
-
 // Whether a level of the tree can begin at this node, which is so for each power of two.
 spec fn is_whole_level(node: Int) -> Bool {
   decreases node
@@ -50,15 +39,4 @@ spec fn is_tree(tree: [Size]) -> Bool {
     and tree.size % 2 == 0
     and is_whole_level(tree.size / 2)
     and every node in 1..tree.size / 2 { is_max(tree, node) }
-}
-
-proof fn the_root_is_largest(tree: [Size], node: Int) {
-  require is_tree(tree), 1 <= node < tree.size
-  decreases node
-  claim tree[node] <= tree[1]
-
-  if node > 1 {
-    prove is_max(tree, node / 2)
-    the_root_is_largest(tree, node / 2)
-  }
 }

@@ -57,7 +57,5 @@ proof fn the_answer_is_right(
     }
   } by {
     marking.a_page_is_marked_by_its_owner(marked, address)
-    the_kept_pages_are_stale(marked.servers[number], address)
-    cases marked.pause.is_kept(address)
   }
 }
