@@ -87,3 +87,19 @@ test "an object on a freed page has none of the links or data that were there" {
   expect heap.allocate(2, 0).address == first.address
   expect heap.memory.cache.page(0)[1..] == [0, 0, 0]
 }
+
+// Placing touches no memory, so these needn't hold the 32 GiB.
+test "an object is refused only if 32 GiB has no place for it" {
+  huge_pages = Layout { servers: 1, page_shift: 18, stripe_shift: 18 }
+  var heap = ObjectHeap.new(huge_pages, 1)
+  _ = heap.allocate(0, 0)
+  expect heap.place(max_heap_words - (1 << 18) + 1) fails :heap_is_full
+  expect heap.place(max_heap_words - (1 << 18) - 1) == 1 << 18
+  expect heap.place(2) fails :heap_is_full
+  expect heap.place(1) == max_heap_words - 1
+  expect heap.place(1) fails :heap_is_full
+
+  heap.free([0])
+  expect heap.place((1 << 18) + 1) fails :heap_is_full
+  expect heap.place(1 << 18) == 0
+}
