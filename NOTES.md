@@ -27,7 +27,8 @@ None.
 - Addresses cover 32 GiB, and an object is refused only if they have no such place for it.
 - The heap's end never moves back.
 - If the two estimates are equal, the page is sent back.
-- A page that's sent back is clean afterward. One that's traced here stays modified.
+- A page that's sent back is clean afterward. One that's traced here stays modified, unless it's
+  freed.
 - A page that's cached but not modified is traced by its server.
 - Only a pause's traffic is counted, and not the paging between pauses.
 - Marks stay on the machine that made them, so listing the survivors costs no traffic.

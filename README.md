@@ -7,6 +7,7 @@ cross to theirs. It reports the survivors, and the traffic against fetching ever
     stet build -o marker
     ./marker run examples/pump.txt --cache-pages 4 --pages --survivors
     ./marker historian | ./marker run
+    ./marker historian --hours 2160 | ./marker run --sweep
 
 `historian` makes up three days of a mine's readings. This is the last of its three reports:
 
@@ -34,7 +35,7 @@ A workload has one step on each line, and `#` starts a comment. Slots and offset
 | `write NAME OFFSET BYTES` | Changes some of the object's data. |
 | `read NAME` | Brings the object into the main computer's cache. |
 | `root NAME`, `unroot NAME` | Adds or removes a root. |
-| `pause` | Marks and reports. Objects that don't survive can't be used again. |
+| `pause` | Collects and reports. Objects that don't survive can't be used again. |
 
 ## How a pause works
 1. For each modified page, the main computer estimates the bytes to **trace it here** (the links in
@@ -46,6 +47,38 @@ A workload has one step on each line, and `#` starts a comment. Slots and offset
    same machine.
 4. Every message carries credit that the main computer lent. Marking ends when it's all repaid.
 
+## Sweeping
+Without `--sweep`, space is never reused. With it, each pause then frees the pages that hold no part
+of a survivor, and new objects take the lowest free pages that they fit on. Each machine judges the
+pages that it traced, so none is fetched, and there's one message to each server and one back.
+[NOTES.md](NOTES.md) has the exact rules. This is the historian's ninetieth day:
+
+    pause 90, at line 17446729
+      survivors         101,234 of 149,752 objects
+      modified pages    234 traced here, 22 sent back
+      marking           78,618 links in 678 messages, over 47 rounds
+      sweep             3,039 pages freed, 7,364 of 10,436 in use, 25,163,680 bytes alive
+      traffic           160,894 bytes
+        links           113,051
+        modified pages  364
+        overhead        45,627
+        sweep           1,852
+      fetch everything  42,211,520 bytes, for 10,147 pages
+      comparison        marking and sweeping sent 0.38% as much
+
+The `sweep` line has the pages that this pause freed, those still in use, and all those up to the
+heap's end. With `--survivors`, each survivor's line also gives its first page.
+
+**Once its heap has settled, the historian sends about 160,000 bytes a pause,** or 0.38% of what
+fetching everything would. Settling takes about a month, and the rest of the year stays between
+0.36% and 0.41%. That's over five times the 0.07% of a heap that's never swept, since on reused
+pages far more links cross between servers.
+
+**One survivor keeps a whole page.** Objects never move, and a dead object's space is reused only
+once its whole page is freed. Above, 25 MB of survivors keep 30 MB of pages.
+
+A year of the historian took 38 seconds and 73 MB with `--sweep`. Ninety days take 1.1 GB without.
+
 ## What it sends
 In the report, `overhead` is the credit, and a 64-byte header for each packet of up to 4,096 bytes.
 It dominates when links cross one at a time, as in a scattered list, and marking can then cost more
@@ -53,7 +86,7 @@ than fetching.
 
 The share that marking sends depends on how many links cross between servers, and so on how the
 objects happen to fall on the stripes. It varies a lot from one historian to the next, and nothing
-bounds it. These are its three pauses, with the other options left alone:
+bounds it. These are its first three pauses, with no sweeping and the other options left alone:
 
 | `--tags` | `--servers` | Pause 1 | Pause 2 | Pause 3 |
 |-:|-:|-:|-:|-:|
@@ -95,7 +128,17 @@ step finishes, and not that it finishes or that it never panics.
 - **Marking ends only when it's done** (`marking.mark`). No message is in transit, no server has
   credit to send one, every server has had its briefing, and no machine has a link left to trace.
 - **Paging never loses a write** (`Memory.load` and `Memory.store`). A load gives the newest value,
-  and a store changes just its own word, whatever is evicted. A pause changes no word and no root.
+  and a store changes just its own word, whatever is evicted. A pause changes no root, and no word
+  outside the pages that it frees.
+- **No object that's still there has any part on a free page, or overlaps another** (`Replay`).
+  That's so after every step, and covers each word that the object's size gives it.
+- **A sweep frees just the pages in use on which the trace reaches nothing** (`Replay.pause`). The
+  proof goes from each machine's marks through the bytes of both messages. That the trace reaches
+  only the survivors' pages, so that all the others are freed, is only tested.
+- **A freed page is zeros on its server, and isn't in the cache** (`Replay.pause`). The cache picks
+  a page to evict only when it has no room, counting that of freed pages (`Cache.choose_victim`).
+- **A search for free pages finds the lowest run with room, if there is one** (`Space.take_run`).
+  When an object follows the last one instead, and where the 32 GiB end, is only tested.
 - A message that's decoded says what was encoded (`Message.encode` and `message.decode`), and a
   marking loop hands each link over for sending only once (`Marker.trace`).
 
@@ -107,6 +150,11 @@ step finishes, and not that it finishes or that it never panics.
   on a historian with 1.5 million objects.
 - In the messages of a whole pause, no machine sends a link twice, even when it's short of credit.
   All of their bytes are counted.
+- With `--sweep`, the survivors and their data are the same as without, and a new object on a reused
+  page has only empty slots. Each object's place, and the report's pages, bytes alive and bytes sent
+  in sweeping, are those of a slow model. That's tried on random workloads and layouts.
+- The ninetieth day above, and that placing is quick among 500,000 gaps that are too short. Time and
+  memory for a year, and the traffic of the other days, were measured by hand.
 - The estimates, against the bytes that a page really adds to a pause, without the overhead.
   - For one modified page, sending it back costs within two bytes of its estimate. Tracing it here
     costs from half to all of its estimate if its links are a page apart, and a twelfth of it for 60
