@@ -1,13 +1,17 @@
 # Notes
 
 ## Open questions about the spec
-None.
+- **When should a batch leave if it never reaches `--min-batch`?** The ticket has a batch leave only
+  once it has N links, and an idle server repay its credit as before. Marking would then end with
+  links still held, and what they lead to would be collected alive, against rule 1. So for now, when
+  a server's wait is over, its short batches go to their receivers, and take its credit with them.
+  It can't know whether they'd have filled later. Is that the right moment?
 
 ## Rules that must always hold
 1. The survivors are exactly the objects that an ordinary trace of the newest data would reach.
 2. A server never scans its copy of a page while the main computer has a newer one.
 3. Each modified page is handled by the method with the lower estimated traffic.
-4. Marking ends only when no batch is in transit, and it does end.
+4. Marking ends only when no batch is in transit or held back, and it does end.
 5. Few bytes are sent: no machine sends the same link twice in a pause, and the report counts
    every byte that the machines exchanged, in marking and in sweeping.
 6. Paging never loses a write.
@@ -36,7 +40,13 @@ None.
   asking. It leaves out pages on which an earlier pause left no object.
 - A server that holds no page yet takes no part in a pause. One whose pages are all free still does.
 - An idle server waits for eight times `--max-delay` before it repays its credit, and the report's
-  rounds include that wait.
+  rounds include that wait. Each message that it gets starts the wait again.
+- With `--min-batch N`, a server holds back its batch for each machine, the main computer included,
+  until the round in which it has N different links, or until that wait is over. It then goes whole,
+  as one message. The main computer holds nothing back.
+- A server that sends some batches and holds others back keeps one batch's share of its credit.
+- A server with too little credit for its batches, and for that share, sends all of its links to the
+  main computer to pass on, including any that it held back.
 - A freed page is like one never used: it's zeros on every machine, and isn't modified. It leaves
   the cache, and its room there is taken before any page is evicted.
 - In a sweep, the main computer sends each server a byte, and then a bit for each of its pages that
