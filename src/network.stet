@@ -14,6 +14,7 @@ const max_packet_payload = 4096
 pub type Machine = main_computer | server(Size)
 pub type Credit = Int where it >= 1
 pub type Delay = Int where 1 <= it <= 255
+pub type BatchSize = Int where it >= 1
 
 pub data Settings {
   max_delay: Delay = 1,  // Each message takes from 1 to this many rounds.
