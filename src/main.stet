@@ -5,7 +5,7 @@ import system
 import ./cache { Capacity }
 import ./historian
 import ./layout { Layout, ServerCount, word_bytes }
-import ./network { Delay, Settings }
+import ./network { BatchSize, Delay, Settings }
 import ./replay { BadName, Outcome, Replay }
 import ./report
 import ./workload { BadLine }
@@ -30,6 +30,7 @@ data Run {
   cache_pages: Capacity = 256,     // how many pages the main computer can hold
   max_delay: Delay = 1,            // the most rounds that a message can take
   seed: Int = 0,                   // chooses the delays
+  min_batch: BatchSize = 1,        // how many links a server waits for before it sends a batch
   sweep: Bool,                     // free the pages that hold no survivor, and reuse them
   pages: Bool,                     // list each modified page, with its estimates
   survivors: Bool,                 // list the survivors
@@ -58,7 +59,12 @@ type Mistake { line: Int, message: Text }
 
 // Reports on each pause as it comes, and keeps none of the workload's text but the names.
 fn run(options: Run, print: fn([u8]) fails io.Error) {
-  settings = Settings { max_delay: options.max_delay, seed: options.seed }
+  settings = Settings {
+    max_delay: options.max_delay,
+    seed: options.seed,
+    min_batch: options.min_batch,
+  }
+
   var simulation = Replay.new(options.layout(), options.cache_pages, settings, options.sweep)
   var line_number = 0, is_paused = false
   io.reader_or_stdin(options.file?.path()).each_line(system.no_limit, line => {

@@ -19,6 +19,7 @@ pub type BatchSize = Int where it >= 1
 pub data Settings {
   max_delay: Delay = 1,  // Each message takes from 1 to this many rounds.
   seed: Int = 0,
+  min_batch: BatchSize = 1,  // A server holds back a batch that has fewer links.
   loan: Credit = 1 << 24,
 }
 

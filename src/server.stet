@@ -4,6 +4,7 @@ import ./layout { Address, Layout }
 import ./marker { Marker }
 import ./message { Briefing, Message, flag_at }
 import ./network { Network }
+import ./outbox { Outbox }
 import ./routing { Batch }
 import ./spec/mail { has_worked, is_true }
 import ./spec/pause { Pause, a_briefed_server_is_up_to_date, a_server_has_whole_pages }
@@ -17,6 +18,7 @@ pub type Server {
   pub readonly number: Size,
   pub readonly pause: ProofOnly<Pause>,
   pub readonly marker: Marker,
+  pub readonly outbox: Outbox,
   stale_pages: BitSet? = none,  // This is none until the briefing comes.
   last_heard: Int = 0,          // The round in which the latest message came.
 }
@@ -47,7 +49,8 @@ pub fn Server.new(layout: Layout, number: Size, pause: ProofOnly<Pause>) -> Serv
   claim every address: Address { not result.marker.has_passed_on(address) }
 
   proof a_server_has_whole_pages(pause, number)
-  Server { layout, number, pause, marker: Marker.new(layout, proof_only(pause.share_of(number))) }
+  marker = Marker.new(layout, proof_only(pause.share_of(number)))
+  Server { layout, number, pause, marker, outbox: Outbox.new(layout) }
 }
 
 pub fn Server.receive(edit self, message: Message, round: Int, edit words: [u64]) {
@@ -108,10 +111,14 @@ pub fn Server.work(edit self, words: [u64], edit network: Network) {
     network.in_transit,
   )
 
-  leaving = @trace(words) else return
+  found = @trace(words) else return
+  var leaving = @outbox.add(found, network.settings.min_batch)
   is_waiting = network.round - @last_heard < patience * network.settings.max_delay
   if leaving.is_empty() and is_waiting { return }
-  batches = @batches_within(network.purses[@number], leaving)
+
+  // Marking may end as soon as a server has given up its credit, so no link can stay behind then.
+  if not is_waiting { leaving.extend(@outbox.take_all()) }
+  batches = @batches_within(network.purses[@number], edit leaving)
   @spend_credit(batches, edit network)
   proof routing.sending_finishes_the_work(
     @pause,
@@ -154,23 +161,33 @@ fn Server.trace(edit self, words: [u64]) -> List<u32>? {
   })
 }
 
+// A server that holds links back keeps a share of its credit, so that marking can't end without
+// them.
+fn Server.shares_kept(self) -> Size {
+  if @outbox.is_empty() { 0 } else { 1 }
+}
+
 // Each batch needs some credit. If there's too little, the main computer can lend more, so it gets
-// all of the links to pass on. With no links, an empty batch returns the credit.
-fn Server.batches_within(self, credit: Size, leaving: [u32]) -> List<Batch> {
+// all of the links to pass on, and those that were held back join `leaving`. With no links, an
+// empty batch returns the credit.
+fn Server.batches_within(edit self, credit: Size, edit leaving: List<u32>) -> List<Batch> {
   claim routing.are_for(@layout, result, :server(@number), leaving)
 
   batches = routing.batches(@layout, :server(@number), leaving)
-  if 1 <= batches.size <= credit { batches } else { [routing.for_main_computer(copy leaving)] }
+  if 1 <= batches.size <= credit - @shares_kept() { return batches }
+  leaving.extend(@outbox.take_all())
+  [routing.for_main_computer(copy leaving)]
 }
 
-// Sends the batches with the whole purse, so that none of it has to be returned separately. As
-// little as possible goes to the main computer, where it's of no more use.
+// Sends the batches with all of the purse that isn't kept, so that none of it has to be returned
+// separately. The main computer has no more use for it, so beside other batches it gets the least.
 fn Server.spend_credit(self, batches: [Batch], edit network: Network) {
   claim routing.are_sent(batches, old network.in_transit, network.in_transit)
 
   for at, batch in batches {
     left = batches.size - at
-    share = if batch.to is :main_computer and left > 1 { 1 } else { network.purses[@number] / left }
+    even_share = network.purses[@number] / (left + @shares_kept())
+    share = if batch.to is :main_computer and left > 1 { 1 } else { even_share }
     network.send_from_server(@number, batch.to, share, batch.message.encode())
   }
 }

@@ -8,7 +8,7 @@ const three_servers = Layout { servers: 3, page_shift: 2, stripe_shift: 3 }
 type Rig { server: Server, words: List<u64>, network: Network }
 
 // The cell at 0 links to 4, 8 and 16. The cell at 4 links to 9.
-fn Rig.new(loan: Int) -> Rig {
+fn Rig.new(loan: Int, min_batch: Int = 1) -> Rig {
   words: List<u64> = [
     Header { words: 4, links: 3, continues: false }.pack(three_servers),
     cell.link_to(4),
@@ -24,7 +24,7 @@ fn Rig.new(loan: Int) -> Rig {
   spec empty = Memory.new(three_servers, 1)
   spec pause = Pause { graph: empty.graph([]), cache: empty.cache, kept_pages: BitSet.new() }
   server = Server.new(three_servers, 0, proof_only(pause))
-  Rig { server, words, network: Network.new(3, Settings { loan }) }
+  Rig { server, words, network: Network.new(3, Settings { loan, min_batch }) }
 }
 
 // Runs a round in which the server gets this message, and returns what it sends.
@@ -33,6 +33,17 @@ fn Rig.deliver(edit self, incoming: Message) -> List<(Machine, Int, List<u32>)> 
   _ = @network.next_round()
   @server.receive(incoming, @network.round, edit @words)
   @server.work(@words, edit @network)
+  @in_transit()
+}
+
+// Runs a round in which the server gets nothing, and returns what it sends.
+fn Rig.wait(edit self) -> List<(Machine, Int, List<u32>)> {
+  _ = @network.next_round()
+  @server.work(@words, edit @network)
+  @in_transit()
+}
+
+fn Rig.in_transit(self) -> List<(Machine, Int, List<u32>)> {
   @network.in_transit.map(sent => (sent.to, sent.credit, message.decode(sent.body).links))
 }
 
@@ -66,6 +77,33 @@ test "an idle server waits before it returns its credit" {
   }
 
   expect rig.network.next_round().size == 1 and rig.network.is_repaid()
+}
+
+test "a full batch leaves at once, and a short one leaves with the credit when the wait is over" {
+  var rig = Rig.new(50, min_batch: 2)
+  expect rig.deliver(Message { briefing: Briefing {}, links: [0] }) == [(:server(1), 25, [0, 1])]
+  for _ in 0..7 { expect rig.wait() == [] }
+  expect rig.wait() == [(:server(2), 25, [0])] and rig.network.purses[0] == 0
+}
+
+test "any message starts the wait again, and then each short batch goes to its own receiver" {
+  var rig = Rig.new(30, min_batch: 2)
+  expect rig.deliver(Message { briefing: Briefing { stale_pages: [1] }, links: [0] }) == []
+  for _ in 0..7 { expect rig.wait() == [] }
+
+  // It has this link for the main computer already.
+  expect rig.deliver(Message { links: [4] }) == []
+  for _ in 0..7 { expect rig.wait() == [] }
+  expect rig.wait() == [(:main_computer, 1, [4]), (:server(1), 29, [0]), (:server(2), 30, [0])]
+}
+
+test "a server that can't keep any credit holds no link back" {
+  var rig = Rig.new(1, min_batch: 2)
+  expect rig.deliver(Message { briefing: Briefing {}, links: [0] })
+    == [(:main_computer, 1, [8, 9, 16])]
+
+  rig = Rig.new(2, min_batch: 2)
+  expect rig.deliver(Message { briefing: Briefing {}, links: [0] }) == [(:server(1), 1, [0, 1])]
 }
 
 test "a server judges its own pages by its marks, and takes the main computer's word for the rest" {
