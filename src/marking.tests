@@ -71,6 +71,7 @@ fn World.any_settings(edit self) -> Settings {
     max_delay: @rng.between(1, 5),
     seed: @rng.below(1000),
     loan: if @rng.chance(0.5) { @rng.between(1, 4) } else { 1 << 24 },
+    min_batch: if @rng.chance(0.5) { @rng.between(2, 12) } else { 1 },
   }
 }
 
@@ -168,12 +169,14 @@ fn targets(shape: Layout, envelope: Envelope) -> List<Int> {
 }
 
 test "no machine sends a link twice in a pause, even when it's short of credit" {
-  loan = each(1, 2, 3, 1 << 24)
+  set_time_limit(120s)
+  (loan, min_batch) = (each(1, 2, 3, 1 << 24), each(1, 3, 1000))
   var detours = 0
   for seed in 0..200 {
     var world = World.new(seed)
     for _ in 0..3 { world.mutate() }
-    (marking, arrived) = world.watch_pause(Settings { max_delay: 1 + seed % 5, seed, loan })
+    settings = Settings { max_delay: 1 + seed % 5, seed, loan, min_batch }
+    (marking, arrived) = world.watch_pause(settings)
     var sent = Set<(Machine, Int)>()
     for envelope in arrived {
       for address in targets(marking.layout, envelope) {
@@ -186,6 +189,108 @@ test "no machine sends a link twice in a pause, even when it's short of credit" 
 
   // Only a server that's short of credit sends another's link by way of the main computer.
   expect (detours > 0) == (loan <= 3)
+}
+
+// The rules for when links leave one machine, done the slow way. Object n fills page n, which is a
+// whole stripe, and credit never runs short.
+type Sender {
+  machine: Machine,
+  own: List<Int>,  // The objects that it scans.
+  is_briefed: Bool,
+  to_visit: List<Int> = [],
+  seen: Set<Int> = Set(),
+  unsent: List<Int> = [],
+  wait_ends: Int? = none,
+}
+
+// Returns the receiver and the objects of each message that it has to send in this round.
+fn Sender.turn(edit self, world: World, min_batch: Int, round: Int) -> List<(Machine, List<Int>)> {
+  if not @is_briefed { return [] }
+  while @to_visit.pop() is some(index) {
+    if not @seen.add(index) { continue }
+    if @own.has(index) {
+      @to_visit.extend(world.slots[index].filter_map(slot => slot))
+    } else {
+      @unsent.push(index)
+    }
+  }
+
+  servers = world.heap.memory.layout.servers
+  is_wait_over = @wait_ends == round
+  var sent = List<(Machine, List<Int>)>()
+  for to in [Machine.main_computer] + List.filled_by(servers, number => Machine.server(number)) {
+    batch = @unsent.filter(index => {
+      home = Machine.server(index % servers)
+      to == if home == @machine { Machine.main_computer } else { home }
+    })
+
+    if batch.size >= if is_wait_over or @machine is :main_computer { 1 } else { min_batch } {
+      sent.push((to, batch.sorted()))
+      @unsent.retain(index => not batch.has(index))
+    }
+  }
+
+  if is_wait_over and sent.is_empty() { sent.push((:main_computer, [])) }
+  if not sent.is_empty() and @unsent.is_empty() { @wait_ends = none }
+  sent
+}
+
+fn World.with_an_object_to_a_page(seed: Int) -> World {
+  var rng = random.new(seed)
+  shape = Layout { servers: rng.between(1, 6), page_shift: 3, stripe_shift: 3 }
+  var world = World { heap: ObjectHeap.new(shape, rng.between(1, 20)), rng }
+  world.objects = List.filled_by(60, _ => world.heap.allocate(7, 0))
+  for object in world.objects {
+    linked = List.filled_by(world.rng.below(8), _ => world.rng.below(60))
+    for slot, index in linked { world.heap.set_link(object, slot, world.objects[index]) }
+    world.slots.push(linked.map(index => some(index)))
+  }
+
+  world
+}
+
+test "in each round, each machine sends just the batches that a slow model does" (seed: Int) {
+  var world = World.with_an_object_to_a_page(seed)
+  shape = world.heap.memory.layout
+  settings = Settings { ..world.any_settings(), loan: 1 << 48, min_batch: world.rng.between(1, 8) }
+  decisions = world.any_decisions()
+  var marking = start(edit world.heap.memory, [0], decisions, settings)
+
+  // The main computer's first turn is part of `start`.
+  kept = marking.kept_pages.list()
+  var senders: List<Sender> = [
+    Sender { machine: :main_computer, own: kept, is_briefed: true, to_visit: [0] },
+  ]
+  _ = senders[0].turn(world, settings.min_batch, 0)
+  for number in 0..shape.servers {
+    own = List
+      .filled_by(60, index => index)
+      .filter(index => index % shape.servers == number and not kept.has(index))
+    senders.push(Sender { machine: :server(number), own, is_briefed: false })
+  }
+
+  while not marking.network.is_repaid() {
+    round = marking.network.round + 1
+    arriving = marking.network.in_transit.filter(envelope => envelope.due == round)
+    still_on_the_way = marking.network.in_transit.size - arriving.size
+    marking.run_round(edit world.heap.memory)
+    for edit sender in senders {
+      for envelope in arriving.filter(envelope => envelope.to == sender.machine) {
+        sender.to_visit.extend(targets(shape, envelope).map(address => shape.page_of(address)))
+        if message.decode(envelope.body).briefing is not none { sender.is_briefed = true }
+        if sender.machine is :server(_) { sender.wait_ends = round + 8 * settings.max_delay }
+      }
+
+      sent: List<(Machine, List<Int>)> = marking.network.in_transit[still_on_the_way..]
+        .filter(envelope => envelope.from == sender.machine)
+        .map(
+          envelope => (envelope.to, targets(shape, envelope).map(each => Int(shape.page_of(each))))
+        )
+      expect sent == sender.turn(world, settings.min_batch, round)
+    }
+  }
+
+  expect senders.all(sender => sender.unsent.is_empty() and sender.wait_ends is none)
 }
 
 test "a list that changes server at every link costs one message for each" {

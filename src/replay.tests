@@ -211,7 +211,7 @@ fn Twins.new(seed: Int) -> Twins {
   page_shift = rng.between(1, 5)
   shape = Layout { servers: rng.between(1, 5), page_shift, stripe_shift: page_shift + rng.below(3) }
   cache_pages = rng.between(1, 40)
-  settings = Settings { max_delay: rng.between(1, 4), seed }
+  settings = Settings { max_delay: rng.between(1, 4), seed, min_batch: rng.between(1, 3) }
   Twins {
     swept: Replay.new(shape, cache_pages, settings, sweeps: true),
     unswept: Replay.new(shape, cache_pages, settings),
