@@ -11,7 +11,7 @@ import ./network { Envelope, Network, Settings }
 import ./plan { Decision }
 import ./routing { Batch }
 import ./server { Server }
-import ./spec/mail { carries, has_link, has_worked, is_true, is_truthful }
+import ./spec/mail { carries, has_link, has_worked, is_true, is_truthful, on_main }
 import ./spec/pause { Pause, the_main_computer_has_whole_pages }
 import ./spec/scene { Scene, is_briefing_for }
 
@@ -42,18 +42,30 @@ pub spec fn Marking.fits(self, memory: Memory) -> Bool {
     and every number, server in @servers { server.may_hold(memory.servers[number]) }
 }
 
+// Whether each server that holds links back has credit, and so keeps marking from ending.
+spec fn Marking.is_covered(self) -> Bool {
+  every server in @servers { server.is_covered(@network) }
+}
+
+spec fn Marking.are_busy_in_credit(self) -> Bool {
+  every number in @busy { @network.has_credit(number) }
+}
+
 // Between rounds, only a server that's waiting for its briefing has links that it hasn't traced.
 spec fn Marking.is_between_rounds(self, memory: Memory) -> Bool {
   @fits(memory)
     and @scene([]).is_on_track()
+    and @is_covered()
+    and @are_busy_in_credit()
     and @main_marker.is_idle()
     and every server in @servers { not server.is_briefed() or server.marker.is_idle() }
 }
 
-// Whether every server has had its briefing, and no machine is left with a link to trace.
+// Whether every server has had its briefing, and no machine is left with a link to trace or send.
 pub spec fn Marking.has_no_work_left(self) -> Bool {
-  @main_marker.is_idle()
-    and every server in @servers { server.is_briefed() and server.marker.is_idle() }
+  @main_marker.is_idle() and every server in @servers {
+    server.is_briefed() and server.marker.is_idle() and server.outbox.is_empty()
+  }
 }
 
 pub spec fn Marking.has_marked(self, address: Address) -> Bool { @scene([]).is_marked(address) }
@@ -216,6 +228,7 @@ fn Marking.trace_on_main(edit self, memory: Memory) -> List<u32> {
 
 fn send_from_main(edit network: Network, batches: [Batch]) {
   claim routing.are_sent(batches, old network.in_transit, network.in_transit)
+  claim network.purses == old network.purses
 
   for batch in batches {
     network.send_from_main(receiver(batch), batch.message.encode())
@@ -234,10 +247,12 @@ fn Marking.run_round(edit self, edit memory: Memory) {
   claim identical(memory.cache, old memory.cache), memory.servers.size == old memory.servers.size
 
   arrived = @network.next_round()
+  spec settled = @network
   proof scene.reordering_the_mail_stays_on_track((old self).scene([]), @scene(arrived))
   for _at, envelope in arrived {
     // A message counts as mail until it has been read, so no link is ever unaccounted for.
     invariant @fits(memory), @scene(arrived[_at..]).is_on_track(), @knows_who_is_busy()
+    invariant @is_covered(), @are_busy_in_credit(), identical(@network, settled)
 
     @deliver(envelope, edit memory, proof_only(arrived[_at + 1..]))
   }
@@ -262,7 +277,9 @@ fn Marking.deliver(
   proved require @fits(memory), @scene([envelope] + later).is_on_track(), @knows_who_is_busy()
   claim @fits(memory), @scene(later).is_on_track(), @knows_who_is_busy()
   claim identical(@pause, old @pause), identical(memory.cache, old memory.cache)
-  claim @servers.size == old @servers.size
+  claim @servers.size == old @servers.size, identical(@network, old @network)
+  claim if (old self).is_covered() { @is_covered() }
+  claim every number in @busy { (old @busy).has(number) or envelope.to == :server(number) }
 
   spec was = @scene([envelope] + later)
   prove is_truthful(@pause, was.mail[0])
@@ -286,7 +303,7 @@ fn Marking.deliver(
 
 fn Marking.work_on_main(edit self, memory: Memory) {
   proved require @fits(memory), @scene([]).is_on_track()
-  claim @scene([]).is_on_track(), @main_marker.is_idle()
+  claim @scene([]).is_on_track(), @main_marker.is_idle(), @network.purses == old @network.purses
   claim identical(self, Marking { ..old self, main_marker: @main_marker, network: @network })
 
   leaving = @trace_on_main(memory)
@@ -295,8 +312,8 @@ fn Marking.work_on_main(edit self, memory: Memory) {
   proof routing.sending_finishes_the_work(
     @pause,
     :main_computer,
-    old @main_marker,
-    @main_marker,
+    on_main(old @main_marker),
+    on_main(@main_marker),
     leaving,
     batches,
     old @network.in_transit,
@@ -309,12 +326,18 @@ fn Marking.work_on_servers(edit self, memory: Memory) {
   proved require @fits(memory),
     @scene([]).is_on_track(),
     @main_marker.is_idle(),
-    @knows_who_is_busy()
+    @knows_who_is_busy(),
+    @is_covered(),
+    @are_busy_in_credit()
   claim @is_between_rounds(memory), identical(@pause, old @pause)
 
   for number in @busy {
     invariant @fits(memory), @scene([]).is_on_track(), identical(@pause, old @pause)
-    invariant @scene([]).is_shared_out(), @main_marker.is_idle()
+    invariant @scene([]).is_shared_out(), @main_marker.is_idle(), @is_covered()
+    invariant every later in @busy {
+      if _rest.has(later) { @network.has_credit(later) }
+    }
+
     invariant every server in @servers {
       _rest.has(server.number) or not server.is_briefed() or server.marker.is_idle()
     }

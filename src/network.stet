@@ -67,6 +67,17 @@ pub spec fn has_one_more(now: [Envelope], before: [Envelope], to: Machine, body:
   now.last() is some(sent) and now == before + [sent] and sent.to == to and sent.body == body
 }
 
+pub spec fn Network.has_credit(self, server: Size) -> Bool {
+  @purses.get(server) is some(purse) and purse > 0
+}
+
+// Whether every other server has the credit that it had.
+pub spec fn Network.has_spent_only(self, server: Size, was: Network) -> Bool {
+  every other: Size {
+    other == server or @purses.get(other) == was.purses.get(other)
+  }
+}
+
 pub fn Network.send_from_main(edit self, server: Size, take body: List<u8>) {
   claim has_one_more(@in_transit, old @in_transit, :server(server), body)
 
@@ -107,6 +118,15 @@ fn Network.seal(
 pub fn Network.next_round(edit self) -> List<Envelope> {
   // No message is lost, repeated or changed.
   claim is_permutation(result + @in_transit, old @in_transit)
+
+  // Each server that had credit or gets a message has credit now.
+  claim every server: Size {
+    if (old self).has_credit(server) { @has_credit(server) }
+  }
+
+  claim every envelope in result {
+    if envelope.to is :server(server) { @has_credit(server) }
+  }
 
   @round += 1
   var arrived = List<Envelope>()

@@ -5,10 +5,9 @@
 part proofs/routing
 
 import ./layout { Address, Layout, a_link_arrives_unchanged }
-import ./marker { Marker }
 import ./message { Message, meaning_of }
 import ./network { Envelope, Machine }
-import ./spec/mail { has_link, has_worked, may_go }
+import ./spec/mail { Worker, has_link, has_worked, may_go }
 import ./spec/pause { Pause }
 
 pub data Batch { to: Machine, message: Message }

@@ -6,7 +6,7 @@ import ./message { Briefing, Message, flag_at }
 import ./network { Network }
 import ./outbox { Outbox }
 import ./routing { Batch }
-import ./spec/mail { has_worked, is_true }
+import ./spec/mail { Worker, has_worked, is_true }
 import ./spec/pause { Pause, a_briefed_server_is_up_to_date, a_server_has_whole_pages }
 
 // An idle server keeps its credit for this many of the longest delays. More links usually come,
@@ -23,6 +23,12 @@ pub type Server {
   last_heard: Int = 0,          // The round in which the latest message came.
 }
   claim @layout == @pause.graph.layout, @marker.share == @pause.share_of(@number)
+
+  // It holds back only links that it has passed on, and each of them once.
+  claim @outbox.layout == @layout,
+    every address: Address {
+      @outbox.count_of(address) <= Int(@marker.has_passed_on(address))
+    }
 
   // The pages that a server takes to be stale are just those that the main computer traces.
   claim if @stale_pages is some(pages) { lists_kept_pages(@pause, @number, pages) }
@@ -43,10 +49,18 @@ pub spec fn Server.may_hold(self, words: [u64]) -> Bool {
   @pause.allows(@number, words, @is_briefed())
 }
 
+pub spec fn Server.worker(self) -> Worker { Worker { marker: @marker, outbox: @outbox } }
+
+// Whether it has credit, if it holds any link back. Marking can't end while a server has credit.
+pub spec fn Server.is_covered(self, network: Network) -> Bool {
+  @outbox.is_empty() or network.has_credit(@number)
+}
+
 pub fn Server.new(layout: Layout, number: Size, pause: ProofOnly<Pause>) -> Server {
   proved require pause.graph.layout == layout
   claim result.number == number, identical(result.pause, pause), not result.is_briefed()
   claim every address: Address { not result.marker.has_passed_on(address) }
+  claim result.outbox.is_empty()
 
   proof a_server_has_whole_pages(pause, number)
   marker = Marker.new(layout, proof_only(pause.share_of(number)))
@@ -57,7 +71,8 @@ pub fn Server.receive(edit self, message: Message, round: Int, edit words: [u64]
   proved require @may_hold(words), is_true(@pause, :server(@number), message.meaning())
   claim @number == old @number, identical(@pause, old @pause), @may_hold(words)
   claim @is_briefed() == ((old self).is_briefed() or message.briefing is not none)
-  claim @marker.has_added(old @marker, :server(@number), message.links)
+  claim @marker.has_added(old @marker, :server(@number), message.links),
+    identical(@outbox, old @outbox)
 
   @last_heard = round
   if message.briefing is some(briefing) {
@@ -97,7 +112,7 @@ spec fn are_applied(briefing: Briefing, count: Int, before: [u64], words: [u64])
 
 // Does all the work that it has. Call it in each round in which the server holds credit.
 pub fn Server.work(edit self, words: [u64], edit network: Network) {
-  proved require @may_hold(words)
+  proved require @may_hold(words), network.has_credit(@number)
   claim @number == old @number,
     identical(@pause, old @pause),
     @is_briefed() == (old self).is_briefed()
@@ -105,11 +120,15 @@ pub fn Server.work(edit self, words: [u64], edit network: Network) {
   claim has_worked(
     @pause,
     :server(@number),
-    old @marker,
-    @marker,
+    (old self).worker(),
+    @worker(),
     old network.in_transit,
     network.in_transit,
   )
+
+  // It never gives up the last of its credit while it holds a link back, and spends no other's.
+  claim @is_covered(network)
+  claim network.has_spent_only(@number, old network)
 
   found = @trace(words) else return
   var leaving = @outbox.add(found, network.settings.min_batch)
@@ -123,8 +142,8 @@ pub fn Server.work(edit self, words: [u64], edit network: Network) {
   proof routing.sending_finishes_the_work(
     @pause,
     :server(@number),
-    old @marker,
-    @marker,
+    (old self).worker(),
+    @worker(),
     leaving,
     batches,
     old network.in_transit,
@@ -144,7 +163,7 @@ fn Server.trace(edit self, words: [u64]) -> List<u32>? {
   claim @number == old @number,
     identical(@pause, old @pause),
     @is_briefed() == (old self).is_briefed()
-  claim (result is not none) == @is_briefed()
+  claim (result is not none) == @is_briefed(), identical(@outbox, old @outbox)
   claim if result is some(leaving) {
     @marker.has_traced(old @marker, leaving)
   } else {
@@ -172,6 +191,11 @@ fn Server.shares_kept(self) -> Size {
 // empty batch returns the credit.
 fn Server.batches_within(edit self, credit: Size, edit leaving: List<u32>) -> List<Batch> {
   claim routing.are_for(@layout, result, :server(@number), leaving)
+  claim identical(self, Server { ..old self, outbox: @outbox }), not result.is_empty()
+  claim every address: Address {
+    leaving.count_of(u32(address)) + @outbox.count_of(address)
+      == (old leaving).count_of(u32(address)) + (old @outbox).count_of(address)
+  }
 
   batches = routing.batches(@layout, :server(@number), leaving)
   if 1 <= batches.size <= credit - @shares_kept() { return batches }
@@ -183,6 +207,8 @@ fn Server.batches_within(edit self, credit: Size, edit leaving: List<u32>) -> Li
 // separately. The main computer has no more use for it, so beside other batches it gets the least.
 fn Server.spend_credit(self, batches: [Batch], edit network: Network) {
   claim routing.are_sent(batches, old network.in_transit, network.in_transit)
+  claim network.has_spent_only(@number, old network)
+  claim if not batches.is_empty() { @is_covered(network) }
 
   for at, batch in batches {
     left = batches.size - at

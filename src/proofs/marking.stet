@@ -17,7 +17,7 @@ proof fn the_first_messages_are_on_track(
   require are_briefed(first, all_briefings, batches), routing.are_sent(first, [], now.mail)
   require briefings.are_full(pause, all_briefings)
 
-  claim has_worked(pause, :main_computer, unused, now.main, [], now.mail)
+  claim has_worked(pause, :main_computer, on_main(unused), on_main(now.main), [], now.mail)
   claim every number in 0..all_briefings.size { is_briefing_for(now.mail[number], number) }
 
   prove every at, each in first { meaning_of(now.mail[at].body) == each.message.meaning() }

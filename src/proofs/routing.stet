@@ -4,8 +4,8 @@ part of routing
 pub proof fn sending_finishes_the_work(
   pause: Pause,
   sender: Machine,
-  was: Marker,
-  marker: Marker,
+  was: Worker,
+  now: Worker,
   leaving: [u32],
   batches: [Batch],
   before: [Envelope],
@@ -13,8 +13,14 @@ pub proof fn sending_finishes_the_work(
 ) {
   spec shape = pause.graph.layout
 
-  require marker.share.graph == pause.graph, marker.has_traced(was, leaving)
+  require now.marker.share.graph == pause.graph
+  require every address: Address {
+    (now.marker.has_seen(address) or not was.marker.has_seen(address))
+      and leaving.count_of(u32(address))
+        == Int(now.has_let_go(address)) - Int(was.has_let_go(address))
+  }
+
   require are_for(shape, batches, sender, leaving), are_sent(batches, before, mail)
 
-  claim has_worked(pause, sender, was, marker, before, mail)
+  claim has_worked(pause, sender, was, now, before, mail)
 }

@@ -3,6 +3,7 @@ import ../layout { Address, Layout }
 import ../marker { Marker }
 import ../message { Meaning, meaning_of }
 import ../network { Envelope, Machine }
+import ../outbox { Outbox }
 import ./pause { Pause }
 
 // The address that a link stands for, in a message to this machine.
@@ -81,22 +82,32 @@ pub spec fn is_sent(layout: Layout, mail: [Envelope], from: Machine, address: Ad
   }
 }
 
-// What a machine's turn does: it forgets nothing, and truthfully sends each link that it passes on.
+// What a machine's turn can change. Only a server has an outbox.
+pub spec data Worker { marker: Marker, outbox: Outbox? }
+
+pub spec fn on_main(marker: Marker) -> Worker { Worker { marker, outbox: none } }
+
+// Whether it has passed the link on, and isn't holding it back.
+pub spec fn Worker.has_let_go(self, address: Address) -> Bool {
+  @marker.has_passed_on(address) and not (@outbox is some(held) and held.has(address))
+}
+
+// What a machine's turn does: it forgets nothing, and truthfully sends each link that it lets go.
 pub spec fn has_worked(
   pause: Pause,
   machine: Machine,
-  was: Marker,
-  marker: Marker,
+  was: Worker,
+  now: Worker,
   before: [Envelope],
   mail: [Envelope],
 ) -> Bool {
   before.is_prefix_of(mail)
     and (every at in before.size..mail.size { is_truthful(pause, mail[at]) })
     and (every address: Address {
-      if was.has_seen(address) { marker.has_seen(address) }
+      if was.marker.has_seen(address) { now.marker.has_seen(address) }
     })
     and every address: Address {
-      if marker.has_passed_on(address) and not was.has_passed_on(address) {
+      if now.has_let_go(address) and not was.has_let_go(address) {
         is_sent(pause.graph.layout, mail, machine, address)
       }
     }

@@ -5,7 +5,7 @@ import ../message { meaning_of }
 import ../network { Envelope, Machine }
 import ../server { Server }
 import ./graph
-import ./mail { are_truthful, carries, has_worked, is_on_its_way, is_sent }
+import ./mail { Worker, are_truthful, carries, has_worked, is_on_its_way, is_sent, on_main }
 import ./pause { Pause }
 
 // The mail is all that has been sent and not yet read.
@@ -15,6 +15,13 @@ pub spec fn Scene.marker(self, machine: Machine) -> Marker? {
   match machine {
     :main_computer => @main
     :server(number) => (try @servers.get(number)).marker
+  }
+}
+
+spec fn Scene.worker(self, machine: Machine) -> Worker? {
+  match machine {
+    :main_computer => on_main(@main)
+    :server(number) => (try @servers.get(number)).worker()
   }
 }
 
@@ -35,7 +42,7 @@ spec fn Scene.has_lost_no_link(self) -> Bool {
   opaque
   (every root in @pause.graph.roots { @main.has_seen(root) })
     and every machine: Machine, address: Address {
-      if @marker(machine) is some(marker) and marker.has_passed_on(address) {
+      if @worker(machine) is some(worker) and worker.has_let_go(address) {
         @is_handed_over(machine, address)
       }
     }
@@ -67,7 +74,7 @@ pub spec fn Scene.differs_only_at(self, was: Scene, machine: Machine) -> Bool {
 }
 
 pub proof fn the_start_is_on_track(now: Scene, unused: Marker) {
-  require has_worked(now.pause, :main_computer, unused, now.main, [], now.mail)
+  require has_worked(now.pause, :main_computer, on_main(unused), on_main(now.main), [], now.mail)
   require every root in now.pause.graph.roots { unused.has_seen(root) }
   require every address: Address { not unused.has_passed_on(address) }
   require every number, server in now.servers {
@@ -102,6 +109,7 @@ pub proof fn a_delivery_stays_on_track(was: Scene, now: Scene, envelope: Envelop
 
   require every number, server in now.servers {
     server.is_briefed() == (was.servers[number].is_briefed() or is_briefing_for(envelope, number))
+      and identical(server.outbox, was.servers[number].outbox)
   }
 
   claim now.is_on_track()
@@ -113,9 +121,9 @@ pub proof fn a_delivery_stays_on_track(was: Scene, now: Scene, envelope: Envelop
 
 pub proof fn a_turn_stays_on_track(was: Scene, now: Scene, worker: Machine) {
   require was.is_on_track(), now.differs_only_at(was, worker)
-  require was.marker(worker) is some(before)
-    and now.marker(worker) is some(marker)
-    and has_worked(was.pause, worker, before, marker, was.mail, now.mail)
+  require was.worker(worker) is some(before)
+    and now.worker(worker) is some(after)
+    and has_worked(was.pause, worker, before, after, was.mail, now.mail)
   require every number, server in now.servers {
     server.is_briefed() == was.servers[number].is_briefed()
   }
@@ -151,7 +159,9 @@ pub spec fn Scene.is_shared_out(self) -> Bool {
 }
 
 pub spec fn Scene.is_quiet(self) -> Bool {
-  @mail.is_empty() and @main.is_idle() and every server in @servers { server.marker.is_idle() }
+  @mail.is_empty()
+    and @main.is_idle()
+    and every server in @servers { server.marker.is_idle() and server.outbox.is_empty() }
 }
 
 pub proof fn with_no_mail_all_are_briefed(now: Scene) {
