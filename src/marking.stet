@@ -247,12 +247,10 @@ fn Marking.run_round(edit self, edit memory: Memory) {
   claim identical(memory.cache, old memory.cache), memory.servers.size == old memory.servers.size
 
   arrived = @network.next_round()
-  spec settled = @network
   proof scene.reordering_the_mail_stays_on_track((old self).scene([]), @scene(arrived))
   for _at, envelope in arrived {
     // A message counts as mail until it has been read, so no link is ever unaccounted for.
     invariant @fits(memory), @scene(arrived[_at..]).is_on_track(), @knows_who_is_busy()
-    invariant @is_covered(), @are_busy_in_credit(), identical(@network, settled)
 
     @deliver(envelope, edit memory, proof_only(arrived[_at + 1..]))
   }

@@ -195,6 +195,8 @@ proof fn what_was_seen_is_marked(now: Scene, machine: Machine, address: Address)
   // A link can only be handed to the main computer or to its home, and one of those owns it.
   an_idle_machine_marks_or_hands_over(now, machine, address)
   an_idle_machine_marks_or_hands_over(now, :main_computer, address)
+
+  // The home passes a link to a stale page back to the main computer.
   an_idle_machine_marks_or_hands_over(now, :server(now.pause.graph.layout.home(address)), address)
 }
 
