@@ -65,6 +65,7 @@ pub fn Outbox.add(edit self, found: [u32], min_batch: BatchSize) -> List<u32> {
     }
   }
 
+  if min_batch == 1 and @is_empty() { return copy found }  // The default needs no sorting out.
   for _at, address in found {
     invariant every each: Size {
       batch_for(@batches, each).size

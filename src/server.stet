@@ -131,8 +131,9 @@ pub fn Server.work(edit self, words: [u64], edit network: Network) {
   claim network.has_spent_only(@number, old network)
 
   found = @trace(words) else return
-  var leaving = @outbox.add(found, network.settings.min_batch)
   is_waiting = network.round - @last_heard < patience * network.settings.max_delay
+  if found.is_empty() and is_waiting { return }  // Most rounds end here, so they have to be cheap.
+  var leaving = @outbox.add(found, network.settings.min_batch)
   if leaving.is_empty() and is_waiting { return }
 
   // Marking may end as soon as a server has given up its credit, so no link can stay behind then.
