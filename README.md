@@ -22,8 +22,8 @@ cross to theirs. It reports the survivors, and the traffic against fetching ever
       fetch everything  36,895,040 bytes, for 8,869 pages
       comparison        marking sent 0.07% as much
 
-`./marker run --help` lists the options for the servers, pages, cache and delays. The exit code is 1
-for a mistake in the workload, and 2 for a wrong option, or input or output that fails.
+`./marker run --help` lists the options for the servers, pages, cache, delays and batches. The exit
+code is 1 for a mistake in the workload, and 2 for a wrong option, or input or output that fails.
 
 ## Workloads
 A workload has one step on each line, and `#` starts a comment. Slots and offsets count from 0.
@@ -44,7 +44,7 @@ A workload has one step on each line, and `#` starts a comment. Slots and offset
    before that, and passes links into stale pages on to the main computer.
 3. Each machine marks all that it can, and then sends one batch to each machine that it has links
    for. A batch is a sorted set of coded gaps, about a byte a link, and no link is sent twice by the
-   same machine.
+   same machine. With `--min-batch`, a server holds short batches back.
 4. Every message carries credit that the main computer lent. Marking ends when it's all repaid.
 
 ## Sweeping
@@ -111,9 +111,33 @@ The simulator holds the whole heap in memory. A historian with 100,000 tags (25 
 It also copies a whole page on every cache miss, so a tiny cache of huge pages is slow. With 2 MiB
 pages, the default historian took about a second with `--cache-pages 4`, and 105 seconds with 1.
 
+## Fuller batches
+With many servers, most of the traffic is packet headers. `--min-batch N` has each server hold back
+its batch for a machine until it has N links. The main computer holds nothing back. **A batch that
+doesn't fill still leaves,** when its server has heard nothing for eight times `--max-delay` and
+gives up its credit, since otherwise live objects would be collected. [NOTES.md](NOTES.md) has the
+exact rules. This is the historian's third pause, with the other options left alone:
+
+| `--servers` | `--min-batch` | Bytes | Rounds |
+|-:|-:|-:|-:|
+| 4 | 1 | 25,182 | 11 |
+| 4 | 8 | 25,040 | 28 |
+| 4 | 32 | 24,425 | 28 |
+| 16 | 1 | 236,596 | 58 |
+| 16 | 8 | 184,300 | 94 |
+| 16 | 32 | 165,389 | 181 |
+| 64 | 1 | 464,244 | 58 |
+| 64 | 8 | 204,704 | 482 |
+| 64 | 32 | 206,759 | 498 |
+
+On 64 servers, an N of 8 saves 56% of the bytes, and takes eight times the rounds. A larger N isn't
+always better, and can even send more than 1 does: with 100,000 tags, 64 servers and `--sweep`, an N
+of 32 sent 7% more. Where links cross one at a time, as in a scattered list, it saves nothing, and
+each link waits in full.
+
 ## What's proved
-The proofs cover every layout, cache size, delay and loan of credit. They say what's true when a
-step finishes, and not that it finishes or that it never panics.
+The proofs cover every layout, cache size, delay, minimum batch and loan of credit. They say what's
+true when a step finishes, and not that it finishes or that it never panics.
 
 - **The survivors are exactly those of an ordinary trace of the newest data** (`Replay.pause` and
   `marking.mark`). The proof goes from the words in memory, through the bytes of each message, to
@@ -126,7 +150,11 @@ step finishes, and not that it finishes or that it never panics.
 - **Each modified page is handled once, by a method whose estimate is no higher than the other's**
   (`Replay.pause`). That holds for any estimates. How good they are is only tested.
 - **Marking ends only when it's done** (`marking.mark`). No message is in transit, no server has
-  credit to send one, every server has had its briefing, and no machine has a link left to trace.
+  credit to send one, every server has had its briefing, and no machine has a link left to trace
+  or is holding one back.
+- **Holding back loses no link and repeats none** (`Outbox.add` and `Outbox.take_all`). Adding links
+  releases just the batches that they bring up to the minimum, and each of those whole. In which
+  round a batch is then sent, and that it's one message, is only tested.
 - **Paging never loses a write** (`Memory.load` and `Memory.store`). A load gives the newest value,
   and a store changes just its own word, whatever is evicted. A pause changes no root, and no word
   outside the pages that it frees.
@@ -150,6 +178,9 @@ step finishes, and not that it finishes or that it never panics.
   on a historian with 1.5 million objects.
 - In the messages of a whole pause, no machine sends a link twice, even when it's short of credit.
   All of their bytes are counted.
+- With `--min-batch`, the messages of each round are those of a slow model, on random heaps with
+  plenty of credit. What a server does when it's short of credit is tried on examples. The run with
+  100,000 tags was measured by hand.
 - With `--sweep`, the survivors and their data are the same as without, and a new object on a reused
   page has only empty slots. Each object's place, and the report's pages, bytes alive and bytes sent
   in sweeping, are those of a slow model. That's tried on random workloads and layouts.
@@ -163,7 +194,7 @@ step finishes, and not that it finishes or that it never panics.
     at most 20 bytes on any page.
 - On a historian with 500 tags, on one server and on four, choosing for each page sends less than
   either method would alone. On the list and the rows above, it sends far more than sending back.
-- The table above, the cost of fetching everything, reading a workload and the options, and the
+- The tables above, the cost of fetching everything, reading a workload and the options, and the
   report's wording.
 
 Indexes and arithmetic that aren't proved safe are checked at run time. So is that a message can be

@@ -12,3 +12,9 @@ awk 'BEGIN {
 "$PROGRAM" run list.txt --page-bytes 16 --stripe-pages 1 --servers 1000 > out
 grep -F 'survivors         1,000,000 of 1,000,000 objects' out
 grep -F 'survivors         500,000 of 1,000,000 objects' out
+
+# No batch ever fills, so each link has to leave when its server's wait is over.
+"$PROGRAM" run list.txt --page-bytes 16 --stripe-pages 1 --servers 1000 \
+  --min-batch 9223372036854775807 > out
+grep -F 'survivors         1,000,000 of 1,000,000 objects' out
+grep -F 'survivors         500,000 of 1,000,000 objects' out
