@@ -137,7 +137,8 @@ each link waits in full.
 
 ## What's proved
 The proofs cover every layout, cache size, delay, minimum batch and loan of credit. They say what's
-true when a step finishes, and not that it finishes or that it never panics.
+true when a step finishes, and not that it finishes or that it never panics. They don't cover
+reading the workload, counting the bytes or printing the report.
 
 - **The survivors are exactly those of an ordinary trace of the newest data** (`Replay.pause` and
   `marking.mark`). The proof goes from the words in memory, through the bytes of each message, to
@@ -152,23 +153,26 @@ true when a step finishes, and not that it finishes or that it never panics.
 - **Marking ends only when it's done** (`marking.mark`). No message is in transit, no server has
   credit to send one, every server has had its briefing, and no machine has a link left to trace
   or is holding one back.
-- **Holding back loses no link and repeats none** (`Outbox.add` and `Outbox.take_all`). Adding links
-  releases just the batches that they bring up to the minimum, and each of those whole. In which
-  round a batch is then sent, and that it's one message, is only tested.
+- **Holding back loses no link** (`Server.work`). The outbox in which a server holds its links
+  releases a batch, whole, as soon as it reaches the minimum (`Outbox.add`). That the server then
+  sends it at once, as one message, and doesn't send a short batch too early, is only tested.
+- **A machine picks each link for sending only once in a pause** (`Marker.trace`), and its outbox
+  repeats none (`Outbox.add` and `Outbox.take_all`). That the link then goes into just one message
+  is only tested.
 - **Paging never loses a write** (`Memory.load` and `Memory.store`). A load gives the newest value,
   and a store changes just its own word, whatever is evicted. A pause changes no root, and no word
   outside the pages that it frees.
 - **No object that's still there has any part on a free page, or overlaps another** (`Replay`).
-  That's so after every step, and covers each word that the object's size gives it.
-- **A sweep frees just the pages in use on which the trace reaches nothing** (`Replay.pause`). The
-  proof goes from each machine's marks through the bytes of both messages. That the trace reaches
-  only the survivors' pages, so that all the others are freed, is only tested.
-- **A freed page is zeros on its server, and isn't in the cache** (`Replay.pause`). The cache picks
-  a page to evict only when it has no room, counting that of freed pages (`Cache.choose_victim`).
+  That's so after every step, and covers all of its headers, slots and data.
+- **A sweep frees no survivor's page, and frees each page in use that the trace doesn't reach**
+  (`Replay.pause`). The proof goes from each machine's marks through the bytes of both messages.
+  That the trace reaches no page without a survivor, and so keeps none needlessly, is only tested.
+- **A freed page is zeros on its server, and isn't in the cache** (`Replay.pause`). That its room
+  in the cache is taken before any page is evicted is only tested.
 - **A search for free pages finds the lowest run with room, if there is one** (`Space.take_run`).
-  When an object follows the last one instead, and where the 32 GiB end, is only tested.
-- A message that's decoded says what was encoded (`Message.encode` and `message.decode`), and a
-  marking loop hands each link over for sending only once (`Marker.trace`).
+  The rest of placing is only tested: whether a new object goes in that run or right after the last
+  object, and that it's refused only if 32 GiB has no place for it.
+- **A message that's decoded says what was encoded** (`Message.encode` and `message.decode`).
 
 [src/spec/scene.stet](src/spec/scene.stet) has the argument that ties the machines together.
 
