@@ -1,5 +1,51 @@
 # Reviews
 
+## 2027-01-09, a second look
+This looked where the review below didn't: at the traffic's figures, the `historian` command, the
+other options and a very large heap. No wrong answer or panic was found. There's a second case of
+needless slowness.
+
+### Bug: many servers and a long `--max-delay` take minutes, even without `--min-batch`
+This is README.md's ninety days, on the most servers that are allowed:
+
+    ./marker historian --hours 2160 > days.txt
+    ./marker run days.txt --servers 65535 --stripe-pages 1 --max-delay 255
+
+**It should take seconds.** Without `--max-delay 255`, it takes 10 to 13 seconds for 13.0 million
+messages. With it there are 16.6 million, which is only 28% more, and just 900,465 rounds in all.
+
+**It took 316 seconds** on an idle machine, with the same counts of survivors. It takes 28 seconds
+with `--max-delay 16`, and thirty days take 50 seconds against 2.6. README.md doesn't warn of it.
+Whoever fixes the slow list below should time this too: that run has billions of rounds on four
+servers, and this one has few rounds on tens of thousands.
+
+### For the owner to decide
+README.md names both of these, so they aren't counted as bugs.
+- **Huge pages are slow with the default cache too,** and README.md warns only of a tiny one. Take
+  the list below with `n = 1000000`, and 1000 bytes of data in place of 16, which is a 1 GB heap.
+  With `--page-bytes 2097152` the cache holds half of it, and the run takes 176 seconds. It takes 4
+  if `--cache-pages 512` is added, and 5 with the default pages.
+- **Marking can send more than fetching everything,** though SPEC.md asks for few bytes. README.md's
+  alternating list does send 4.4 times as much, because of its estimates. The two million objects
+  below send 2.2 times as much with `--servers 64`. The report shows it plainly in both cases.
+
+### What was tried
+- Every line of the report, with `--pages` and `--survivors`, against a separate model of the cache,
+  the estimates, the coded bytes, the credit, the rounds, the sweep and fetching everything. All
+  agreed, in 12,000 random workloads (48,474 pauses), four historians, and 1,000 branching chains in
+  which a server was short of credit 14,136 times. The model has only the default delay. It follows
+  the code for what no document gives, such as the estimates, the codes and the choice of a victim.
+- A 17.2 GB heap, with a historian lying across the 16 GiB mark, where an address first needs all 32
+  bits. Its survivors were those of the same historian alone. A sweep then freed 4,195,206 pages at
+  once, and the next object went on page 0. A heap near 32 GiB still wasn't tried.
+- 120 small historians of 1 to 2,000 hours, around the day's end and a block's expiry. All replay.
+- The edges of the other options, a folder or a pipe as the file, closed input and output, objects
+  just too large for 32 GiB, and a slow pipe, whose reports come as each pause is read.
+- README.md's unswept ninety days (1.1 GB, and 0.07%), and its 7% for `--min-batch 32` with 100,000
+  tags. Both match. The 7% is the third pause, and the first sends 17% more.
+- For time: two million roots added and removed, 16-byte pages all in the cache with `--pages`, and
+  a list over 25,000 to 65,535 servers.
+
 ## 2027-01-09, after `--min-batch`
 No wrong answer or panic was found. There's one case of needless slowness.
 
