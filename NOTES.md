@@ -1,12 +1,5 @@
 # Notes
 
-## Open questions about the spec
-- **When should a batch leave if it never reaches `--min-batch`?** The ticket has a batch leave only
-  once it has N links, and an idle server repay its credit as before. Marking would then end with
-  links still held, and what they lead to would be collected alive, against rule 1. So for now, when
-  a server's wait is over, its short batches go to their receivers, and take its credit with them.
-  It can't know whether they'd have filled later. Is that the right moment?
-
 ## Rules that must always hold
 1. The survivors are exactly the objects that an ordinary trace of the newest data would reach.
 2. A server never scans its copy of a page while the main computer has a newer one.
@@ -19,6 +12,10 @@
 8. A new object never overlaps one that hasn't been collected.
 9. Nothing of a freed page's old contents comes back, from any machine.
 10. At every pause, the survivors are the same with `--sweep` as without.
+11. For the same steps and messages, a run takes about as long whatever the delays or the size of a
+    page.
+12. Making the simulator quicker changes no report: the same pages are cached and evicted, and a
+    seed gives each message the same delay.
 
 ## Other rules that a user would notice
 - A workload whose last step isn't `pause` is also paused at its end.
@@ -43,7 +40,7 @@
   rounds include that wait. Each message that it gets starts the wait again.
 - With `--min-batch N`, a server holds back its batch for each machine, the main computer included,
   until the round in which it has N different links, or until that wait is over. It then goes whole,
-  as one message. The main computer holds nothing back.
+  as one message, even if it never filled. The main computer holds nothing back.
 - A server that sends some batches and holds others back keeps one batch's share of its credit.
 - A server with too little credit for its batches, and for that share, sends all of its links to the
   main computer to pass on, including any that it held back.
