@@ -132,8 +132,10 @@ exact rules. This is the historian's third pause, with the other options left al
 
 On 64 servers, an N of 8 saves 56% of the bytes, and takes eight times the rounds. A larger N isn't
 always better, and can even send more than 1 does: with 100,000 tags, 64 servers and `--sweep`, an N
-of 32 sent 7% more. Where links cross one at a time, as in a scattered list, it saves nothing, and
-each link waits in full.
+of 32 sent 7% more. With `--servers 65535 --stripe-pages 1`, the historian's third pause sends
+3,271,134 bytes with an N of 1, and 4,001,313 with 8, which is 22% more. **That isn't a bound,** and
+other settings may lose more. Where links cross one at a time, as in a scattered list, a minimum
+saves nothing, and each link waits in full.
 
 ## What's proved
 The proofs cover every layout, cache size, delay, minimum batch and loan of credit. They say what's

@@ -1,13 +1,15 @@
 #!/bin/sh
-# Checks README.md's table of what --min-batch saves, with the built program, $PROGRAM.
+# Checks README.md's figures for what --min-batch saves, with the built program, $PROGRAM.
 set -eu
 
 "$PROGRAM" historian > mine.txt
 "$PROGRAM" run mine.txt --survivors | grep '^  survivor' > expected
 
-# Takes the servers, the minimum, and the bytes and rounds that the third pause should report.
+# Takes the servers, the minimum, and the bytes and rounds that the third pause should report, and
+# then any other --stripe-pages.
 check() {
-  "$PROGRAM" run mine.txt --servers "$1" --min-batch "$2" --survivors > out
+  "$PROGRAM" run mine.txt --servers "$1" --min-batch "$2" --stripe-pages "${4:-16}" \
+    --survivors > out
   grep '^  survivor' out | cmp - expected
   found=$(awk '$1 == "traffic" { bytes = $2 } $1 == "marking" { rounds = $(NF - 1) }
     END { print bytes, rounds }' out)
@@ -23,3 +25,5 @@ check 16 32 '165,389 181'
 check 64 1 '464,244 58'
 check 64 8 '204,704 482'
 check 64 32 '206,759 498'
+check 65535 1 '3,271,134 62' 1
+check 65535 8 '4,001,313 463' 1
