@@ -779,3 +779,132 @@ test "a batch that never fills still leaves, so what it leads to survives" with 
     expect output.ends_with("\n  survivor a\n  survivor b\n  survivor c\n")
   })
 }
+
+test "huge pages keep their changes through a cache of one page, and are swept" with scenarios {
+  set_time_limit(120s)
+  options = "--servers 2 --page-bytes 2097152 --stripe-pages 1 --cache-pages 1"
+  with_tool(() => {
+    run = run_steps("{options} --sweep --pages --survivors", [
+      "new a 2 2097120; new b 1 2097136; new c 0 2097144",
+      "link a 0 b; link b 0 c; root a; read c; link a 0 b; pause",
+      "unlink a 0; read b; link a 1 c; pause",
+      "new d 1 2097136; read c; link a 0 d; read d; link d 0 a; unlink d 0; read a; unlink a 1",
+    ])
+    expect run.exit_code == 0 and run.stderr == ""
+    expect run.stdout == """
+      pause 1, at line 9
+        survivors         3 of 3 objects
+        modified pages    0 traced here, 0 sent back
+        marking           3 links in 5 messages, over 12 rounds
+        sweep             0 pages freed, 3 of 3 in use, 6,291,448 bytes alive
+        traffic           610 bytes
+          links           10
+          modified pages  0
+          overhead        340
+          sweep           260
+        fetch everything  4,259,840 bytes, for 2 pages
+        comparison        marking and sweeping sent 0.01% as much
+        page  bytes to trace here  bytes to send back  method
+        survivor a on page 0
+        survivor b on page 1
+        survivor c on page 2
+      pause 2, at line 13
+        survivors         2 of 3 objects
+        modified pages    0 traced here, 1 sent back
+        marking           1 link in 4 messages, over 10 rounds
+        sweep             1 page freed, 2 of 3 in use, 4,194,296 bytes alive
+        traffic           541 bytes
+          links           5
+          modified pages  4
+          overhead        272
+          sweep           260
+        fetch everything  4,259,840 bytes, for 2 pages
+        comparison        marking and sweeping sent 0.01% as much
+        page  bytes to trace here  bytes to send back  method
+           0                    6                   6  send back
+        survivor a on page 0
+        survivor c on page 2
+      pause 3, at the end
+        survivors         2 of 3 objects
+        modified pages    0 traced here, 1 sent back
+        marking           2 links in 4 messages, over 11 rounds
+        sweep             1 page freed, 2 of 3 in use, 4,194,296 bytes alive
+        traffic           540 bytes
+          links           6
+          modified pages  2
+          overhead        272
+          sweep           260
+        fetch everything  4,259,840 bytes, for 2 pages
+        comparison        marking and sweeping sent 0.01% as much
+        page  bytes to trace here  bytes to send back  method
+           0                    6                   6  send back
+        survivor a on page 0
+        survivor d on page 1
+
+      """
+  })
+}
+
+test "a seed gives each message its delay, while batches are held back" with scenarios {
+  var steps = List.filled_by(12, n => "new n{n} 3 32")
+  steps.push("new junk 0 56")
+  for n in 0..12 {
+    for slot, to in [n + 1, 3 * n + 2, 5 * n + 7] { steps.push("link n{n} {slot} n{to % 12}") }
+  }
+
+  steps.push("root n0; root n6; read junk; pause; unlink n0 0; unroot n6")
+  options = "--servers 5 --page-bytes 64 --stripe-pages 1 --cache-pages 1"
+  with_tool(() => {
+    run = run_steps("{options} --max-delay 9 --seed 7 --min-batch 2", [steps.join("; ")])
+    expect run.exit_code == 0 and run.stderr == ""
+    expect run.stdout == """
+      pause 1, at line 53
+        survivors         12 of 13 objects
+        modified pages    0 traced here, 0 sent back
+        marking           28 links in 28 messages, over 245 rounds
+        traffic           1,960 bytes
+          links           56
+          modified pages  0
+          overhead        1,904
+        fetch everything  832 bytes, for 12 pages
+        comparison        marking sent 235.58% as much
+      pause 2, at the end
+        survivors         12 of 12 objects
+        modified pages    0 traced here, 1 sent back
+        marking           26 links in 25 messages, over 253 rounds
+        traffic           1,753 bytes
+          links           51
+          modified pages  2
+          overhead        1,700
+        fetch everything  768 bytes, for 11 pages
+        comparison        marking sent 228.26% as much
+
+      """
+  })
+}
+
+test "a chain of batches that never fill, in full" with scenarios {
+  with_tool(() => {
+    run = run_steps("{three} --min-batch 8 --survivors", [
+      "new a 1 48; new b 1 48; new c 0 56; new junk 0 56; link a 0 b; link b 0 c; root a",
+      "read junk",
+    ])
+    expect run.exit_code == 0 and run.stderr == ""
+    expect run.stdout == """
+      pause 1, at the end
+        survivors         3 of 4 objects
+        modified pages    0 traced here, 0 sent back
+        marking           3 links in 8 messages, over 28 rounds
+        traffic           555 bytes
+          links           11
+          modified pages  0
+          overhead        544
+        fetch everything  256 bytes, for 3 pages
+        comparison        marking sent 216.80% as much
+        survivor a
+        survivor b
+        survivor c
+
+      """
+  })
+}
