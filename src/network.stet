@@ -41,12 +41,21 @@ fn Traffic.count(edit self, envelope: Envelope) {
   @overhead_bytes += with_headers(credit_bytes + envelope.body.size) - envelope.body.size
 }
 
+// When the message at this position in `in_transit` is due. Another may have taken the position
+// since, and then this is ignored.
+data Arrival { due: Int, at: Size }
+
+// A round's messages are taken from the last to the first. That decides the order in which the
+// servers work, and so which delay each of their own messages gets.
+fn is_sooner(a: Arrival, b: Arrival) -> Bool { a.due < b.due or (a.due == b.due and a.at > b.at) }
+
 pub type Network {
   pub readonly settings: Settings,
   delays: random.Rng,
   pub readonly round: Int = 0,
   pub readonly traffic: Traffic = Traffic {},
   pub readonly in_transit: List<Envelope> = [],
+  arrivals: Heap<Arrival> = Heap(),  // There's one for each message in transit.
   pub readonly purses: List<Size>,
   owed: Int = 0,  // This is all that the main computer can see.
 }
@@ -101,6 +110,7 @@ pub fn Network.send_from_server(
   @in_transit.push(envelope)
 }
 
+// The envelope has to go at the end of `in_transit`.
 fn Network.seal(
   edit self,
   from: Machine,
@@ -111,6 +121,7 @@ fn Network.seal(
   due = @round + @delays.between(1, @settings.max_delay)
   envelope = Envelope { from, to, credit, due, body }
   @traffic.count(envelope)
+  @arrivals.push(Arrival { due, at: @in_transit.size }, is_sooner)
   envelope
 }
 
@@ -130,9 +141,15 @@ pub fn Network.next_round(edit self) -> List<Envelope> {
 
   @round += 1
   var arrived = List<Envelope>()
-  for at in reverse 0..@in_transit.size {
-    if @in_transit[at].due > @round { continue }
+  while @arrivals.peek() is some(next) and next.due <= @round {
+    at = next.at
+    @arrivals.pop(is_sooner)
+    if at >= @in_transit.size or @in_transit[at].due > @round { continue }
     envelope = @in_transit.swap_remove(at)
+    if @in_transit.get(at) is some(moved) {
+      @arrivals.push(Arrival { due: moved.due, at }, is_sooner)
+    }
+
     match envelope.to {
       :main_computer => @owed -= envelope.credit
       :server(server) => @purses[server] += envelope.credit

@@ -25,6 +25,30 @@ test "each message arrives once, within the longest delay" (max_delay: Delay, se
   expect arrived.sorted() == List.filled_by(20, number => number)
 }
 
+type FewRounds = Int where 1 <= it <= 12
+
+test "each round's messages are those that a search of them all finds, in the same order" (
+  max_delay: FewRounds,
+  seed: Int,
+  sent_in_each_round: List<u8>,
+) {
+  var network = Network.new(1, Settings { max_delay, seed })
+  for count in sent_in_each_round + List.filled(max_delay, u8(0)) {
+    for _ in 0..count % 16 {
+      network.send_from_main(0, network.traffic.messages.hex(4).into_bytes())
+    }
+
+    var left = copy network.in_transit, due = List<Envelope>()
+    for at in reverse 0..left.size {
+      if left[at].due == network.round + 1 { due.push(left.swap_remove(at)) }
+    }
+
+    expect network.next_round() == due and network.in_transit == left
+  }
+
+  expect network.in_transit.is_empty() and network.arrivals.is_empty()
+}
+
 test "messages can overtake each other, and take as long as the longest delay" {
   var network = Network.new(1, Settings { max_delay: 3 })
   for _ in 0..50 { network.send_from_main(0, []) }
