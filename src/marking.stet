@@ -9,6 +9,7 @@ import ./memory { Memory }
 import ./message { Briefing, Message, meaning_of }
 import ./network { Envelope, Network, Settings }
 import ./plan { Decision }
+import ./rota { Rota }
 import ./routing { Batch }
 import ./server { Server }
 import ./spec/mail { carries, has_link, has_worked, is_true, is_truthful, on_main }
@@ -21,7 +22,7 @@ pub type Marking {
   pub readonly kept_pages: BitSet,  // The modified pages that the main computer traces.
   pub readonly main_marker: Marker,
   pub readonly servers: List<Server>,
-  busy: Set<Size> = Set(),  // The servers that hold credit. The rest have nothing to do.
+  rota: Rota,
   pub readonly network: Network,
   pub readonly links_sent: Int = 0,
   pub readonly briefing_bytes: Int = 0,
@@ -47,8 +48,8 @@ spec fn Marking.is_covered(self) -> Bool {
   every server in @servers { server.is_covered(@network) }
 }
 
-spec fn Marking.are_busy_in_credit(self) -> Bool {
-  every number in @busy { @network.has_credit(number) }
+spec fn Marking.are_called_in_credit(self) -> Bool {
+  every number in @rota.called { @network.has_credit(number) }
 }
 
 // Between rounds, only a server that's waiting for its briefing has links that it hasn't traced.
@@ -56,7 +57,7 @@ spec fn Marking.is_between_rounds(self, memory: Memory) -> Bool {
   @fits(memory)
     and @scene([]).is_on_track()
     and @is_covered()
-    and @are_busy_in_credit()
+    and @rota.called.is_empty()
     and @main_marker.is_idle()
     and every server in @servers { not server.is_briefed() or server.marker.is_idle() }
 }
@@ -148,6 +149,7 @@ fn start(
     kept_pages,
     main_marker: Marker.new(layout, proof_only(pause.main_share())),
     servers: List.filled_by(memory.servers.size, number => Server.new(layout, number, pause)),
+    rota: Rota.new(memory.servers.size),
     network: Network.new(memory.servers.size, settings),
   }
 
@@ -259,10 +261,10 @@ fn Marking.run_round(edit self, edit memory: Memory) {
   @work_on_servers(memory)
 }
 
-// Whether each server that could trace some links now is listed as busy.
+// Whether each server that could trace some links now has been called.
 spec fn Marking.knows_who_is_busy(self) -> Bool {
   every server in @servers {
-    @busy.has(server.number) or not server.is_briefed() or server.marker.is_idle()
+    @rota.called.has(server.number) or not server.is_briefed() or server.marker.is_idle()
   }
 }
 
@@ -277,7 +279,9 @@ fn Marking.deliver(
   claim identical(@pause, old @pause), identical(memory.cache, old memory.cache)
   claim @servers.size == old @servers.size, identical(@network, old @network)
   claim if (old self).is_covered() { @is_covered() }
-  claim every number in @busy { (old @busy).has(number) or envelope.to == :server(number) }
+  claim every number in @rota.called {
+    (old @rota).called.has(number) or envelope.to == :server(number)
+  }
 
   spec was = @scene([envelope] + later)
   prove is_truthful(@pause, was.mail[0])
@@ -292,7 +296,7 @@ fn Marking.deliver(
     :main_computer => @main_marker.add_links(:main_computer, arrived.links)
     :server(number) => {
       @servers[number].receive(arrived, @network.round, edit memory.servers[number])
-      @busy.add(number)
+      @rota.call(number, @servers[number].wait_end(@network))
     }
   }
 
@@ -326,26 +330,25 @@ fn Marking.work_on_servers(edit self, memory: Memory) {
     @main_marker.is_idle(),
     @knows_who_is_busy(),
     @is_covered(),
-    @are_busy_in_credit()
+    @are_called_in_credit()
   claim @is_between_rounds(memory), identical(@pause, old @pause)
 
-  for number in @busy {
+  turns = @rota.take_turns(@network.round)
+  for _at, number in turns {
     invariant @fits(memory), @scene([]).is_on_track(), identical(@pause, old @pause)
     invariant @scene([]).is_shared_out(), @main_marker.is_idle(), @is_covered()
-    invariant every later in @busy {
-      if _rest.has(later) { @network.has_credit(later) }
-    }
-
     invariant every server in @servers {
-      _rest.has(server.number) or not server.is_briefed() or server.marker.is_idle()
+      (turns[_at..].has(server.number) and @network.has_credit(server.number))
+        or not server.is_briefed()
+        or server.marker.is_idle()
     }
 
+    if @network.purses[number] == 0 { continue }
     spec was = @scene([])
     @servers[number].work(memory.servers[number], edit @network)
     proof scene.a_turn_stays_on_track(was, @scene([]), :server(number))
+    if @network.purses[number] == 0 { @rota.dismiss(number) }
   }
-
-  @busy.retain(number => @network.purses[number] > 0)
 }
 
 // The marks stay on the machine that made them, where a sweep needs them. The simulator looks at

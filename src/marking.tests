@@ -293,6 +293,39 @@ test "in each round, each machine sends just the batches that a slow model does"
   expect senders.all(sender => sender.unsent.is_empty() and sender.wait_ends is none)
 }
 
+// Runs a pause the slow way: in every round, each server that holds credit has a turn.
+fn Marking.run_every_turn(edit self, edit memory: Memory) {
+  var in_credit = List<Size>()
+  while not @network.is_repaid() {
+    for envelope in @network.next_round() {
+      @deliver(envelope, edit memory, proof_only([]))
+      if envelope.to is :server(number) { in_credit.push_unique(number) }
+    }
+
+    @work_on_main(memory)
+    for number in in_credit { @servers[number].work(memory.servers[number], edit @network) }
+    in_credit.retain(number => @network.purses[number] > 0)
+  }
+}
+
+test "leaving out what's idle changes no message or delay" (seed: Int) {
+  var world = World.new(seed)
+  for _ in 0..3 { world.mutate() }
+  roots = List.filled_by(3, _ => world.pick()).map(root => world.objects[root].address)
+  decisions = world.any_decisions()
+  settings = Settings {
+    ..world.any_settings(),
+    max_delay: 1 + world.rng.below(1 << world.rng.below(8)),
+  }
+
+  var memory = copy world.heap.memory
+  var slow = start(edit memory, roots, decisions, settings)
+  slow.run_every_turn(edit memory)
+  quick = mark(edit world.heap.memory, roots, decisions, settings)
+  expect quick.network.round == slow.network.round and quick.links_sent == slow.links_sent
+  expect quick.network.traffic == slow.network.traffic
+}
+
 test "a list that changes server at every link costs one message for each" {
   var heap = ObjectHeap.new(Layout { servers: 3, page_shift: 1, stripe_shift: 1 }, 1)
   objects = List.filled_by(1000, _ => heap.allocate(1, 0))

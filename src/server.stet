@@ -110,7 +110,13 @@ spec fn are_applied(briefing: Briefing, count: Int, before: [u64], words: [u64])
   }
 }
 
-// Does all the work that it has. Call it in each round in which the server holds credit.
+// The round in which it gives up its credit, unless a message comes first.
+pub fn Server.wait_end(self, network: Network) -> Int {
+  @last_heard + patience * network.settings.max_delay
+}
+
+// Does all the work that it has. While the server holds credit, call it in each round in which a
+// message comes or its wait ends. In any other, it does nothing.
 pub fn Server.work(edit self, words: [u64], edit network: Network) {
   proved require @may_hold(words), network.has_credit(@number)
   claim @number == old @number,
@@ -131,8 +137,8 @@ pub fn Server.work(edit self, words: [u64], edit network: Network) {
   claim network.has_spent_only(@number, old network)
 
   found = @trace(words) else return
-  is_waiting = network.round - @last_heard < patience * network.settings.max_delay
-  if found.is_empty() and is_waiting { return }  // Most rounds end here, so they have to be cheap.
+  is_waiting = network.round < @wait_end(network)
+  if found.is_empty() and is_waiting { return }
   var leaving = @outbox.add(found, network.settings.min_batch)
   if leaving.is_empty() and is_waiting { return }
 
