@@ -108,6 +108,7 @@ pub fn mark(
   while not marking.network.is_repaid() {
     invariant marking.is_between_rounds(memory), identical(marking.pause, pause)
 
+    marking.network.skip_quiet_rounds(marking.rota.next_wait_end())
     marking.run_round(edit memory)
   }
 

@@ -125,6 +125,15 @@ fn Network.seal(
   envelope
 }
 
+// Passes over rounds in which nothing arrives, so that the next is the first in which a message
+// does, or else `alarm` if that's sooner.
+pub fn Network.skip_quiet_rounds(edit self, alarm: Int?) {
+  claim identical(self, Network { ..old self, round: @round })
+
+  next = @arrivals.peek()?.due else alarm else panic("there's something to wait for")
+  @round = min(next, alarm else next) - 1
+}
+
 // Moves on by one round, and returns the messages that arrive in it.
 pub fn Network.next_round(edit self) -> List<Envelope> {
   // No message is lost, repeated or changed.

@@ -49,6 +49,19 @@ test "each round's messages are those that a search of them all finds, in the sa
   expect network.in_transit.is_empty() and network.arrivals.is_empty()
 }
 
+test "skipping stops just before the next message or the alarm" (max_delay: Delay, seed: Int) {
+  var network = Network.new(1, Settings { max_delay, seed })
+  network.skip_quiet_rounds(1000)
+  expect network.next_round() == [] and network.round == 1000
+
+  network.send_from_main(0, [])
+  due = network.in_transit[0].due
+  alarm: Int? = each(none, some(1001), some(1100), some(2000))
+  network.skip_quiet_rounds(alarm)
+  expect network.next_round().size == Int(network.round == due)
+  expect network.round == min(due, alarm else due)
+}
+
 test "messages can overtake each other, and take as long as the longest delay" {
   var network = Network.new(1, Settings { max_delay: 3 })
   for _ in 0..50 { network.send_from_main(0, []) }
