@@ -1,6 +1,7 @@
 // The pages that the main computer has, and which of their words it has changed.
 part proofs/cache
 
+import ./flags { Flags }
 import ./layout { Address, Layout }
 
 pub type Capacity = Int where it >= 1
@@ -20,9 +21,9 @@ pub type Cache {
 
   // The frames' contents, one after another. An offset is a position in these two lists.
   pub readonly words: List<u64> = [],
-  is_changed: List<Bool> = [],
+  changed: Flags = Flags.new(),
 }
-  claim @words.size == @frames.size * @layout.page_words(), @is_changed.size == @words.size
+  claim @words.size == @frames.size * @layout.page_words(), @changed.bytes.size == @words.size
 
   // Pages and frames are paired off.
   claim every page, found in @frame_of_page {
@@ -43,8 +44,8 @@ pub type Cache {
   }
 
   // A changed word is always on a modified page.
-  claim every offset, is_changed in @is_changed {
-    if is_changed {
+  claim every offset: Size {
+    if @changed.has(offset) {
       @frames.get(@layout.page_of(offset)) is some(frame) and frame.is_modified
     }
   }
@@ -54,7 +55,7 @@ pub spec fn Cache.word(self, address: Address) -> u64? { @words.get(try @offset_
 
 // Whether that copy may differ from its server's.
 pub spec fn Cache.has_changed(self, address: Address) -> Bool {
-  @offset_of(address) is some(offset) and @is_changed.get(offset) == true
+  @offset_of(address) is some(offset) and @changed.has(offset)
 }
 
 pub spec fn Cache.has_same_words(self, other: Cache) -> Bool {
@@ -62,7 +63,7 @@ pub spec fn Cache.has_same_words(self, other: Cache) -> Bool {
 }
 
 pub spec fn Cache.has_same_changes(self, other: Cache) -> Bool {
-  @has_same_words(other) and @is_changed == other.is_changed
+  @has_same_words(other) and @changed == other.changed
 }
 
 pub spec fn Cache.is_on_a_page(self, offset: Size) -> Bool {
@@ -122,7 +123,7 @@ pub fn Cache.store(edit self, offset: Size, word: u64) {
 
   if @words[offset] == word { return }
   @words[offset] = word
-  @is_changed[offset] = true
+  @changed.set(offset)
   @frames[@layout.page_of(offset)].is_modified = true
 }
 
@@ -148,30 +149,24 @@ pub fn Cache.changes(self, page: Size) -> List<Change> {
     }
   }
 
-  start = @start_of(page)
-  var changes = List<Change>()
-  for at in 0..@layout.page_words() {
-    invariant every earlier in 0..at {
-      if @is_changed[start + earlier] {
-        any change in changes { change.address == @layout.page_start(page) + earlier }
-      }
+  var changes = List<Change>(), at: Size = 0
+  while @next_changes(page, at) is some((first, words)) {
+    for distance, word in words {
+      changes.push(Change { address: @layout.page_start(page) + first + distance, word })
     }
 
-    if @is_changed[start + at] {
-      changes.push(Change { address: @layout.page_start(page) + at, word: @words[start + at] })
-    }
-  }
-
-  prove every address: Address {
-    if @layout.page_of(address) == page and @has_changed(address) {
-      any change in changes { change.address == address }
-    }
-  } by {
-    prove address == @layout.page_start(page) + @layout.within_page(address)
-    prove @is_changed[start + @layout.within_page(address)]
+    at = first + words.size
   }
 
   changes
+}
+
+// Returns the page's first run of changed words that's at `from` or later, and where it starts.
+// Both count from the start of the page.
+pub fn Cache.next_changes(self, page: Size, from: Size) -> (Size, [u64])? {
+  start = @start_of(page)
+  (first, after) = try @changed.first_run(start + from, start + @layout.page_words())
+  (first - start, @words[first..after])
 }
 
 // Call this once the page's changes have gone to its server.
@@ -186,7 +181,7 @@ pub fn Cache.mark_clean(edit self, page: Size) {
   }
 
   start = @start_of(page)
-  @is_changed[start..start + @layout.page_words()].fill(false)
+  @changed.clear(start, start + @layout.page_words())
   @frames[@layout.page_of(start)].is_modified = false
 }
 
@@ -263,7 +258,7 @@ pub fn Cache.admit(edit self, page: Size, contents: [u64]) {
   if frame == @frames.size {
     @frames.push(Frame { page })
     @words.extend(contents)
-    @is_changed.grow_by(contents.size, false)
+    @changed.grow_by(contents.size)
   } else {
     @frames[frame] = Frame { page }
     start = @layout.page_start(frame)

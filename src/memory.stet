@@ -141,7 +141,12 @@ fn Memory.write_back(edit self, page: Size) {
   claim @loses_nothing(old self)
 
   (home, start) = @place_at_home(page)
-  @servers[home][start..start + @layout.page_words()].copy_from(@cache.page(page))
+  var at: Size = 0
+  while @cache.next_changes(page, at) is some((first, words)) {
+    at = first + words.size
+    @servers[home][start + first..start + at].copy_from(words)
+  }
+
   @cache.mark_clean(page)
 }
 
