@@ -1,8 +1,12 @@
-// The pages that the main computer has, and which of their words it has changed.
+// The pages that the main computer has, and the words of them that it has changed.
+//
+// A page's other words are the same as its server's, and aren't stored a second time. So it takes
+// no longer to bring a huge page in than a small one.
 part proofs/cache
 
 import ./flags { Flags }
 import ./layout { Address, Layout }
+import ./view { View }
 
 pub type Capacity = Int where it >= 1
 
@@ -19,8 +23,9 @@ pub type Cache {
   hand: Size = 0,         // The next frame that the clock algorithm will consider evicting.
   first_empty: Size = 0,  // The first frame that has no page, or else the number of frames.
 
-  // The frames' contents, one after another. An offset is a position in these two lists.
-  pub readonly words: List<u64> = [],
+  // The frames' words, one after another. An offset is a position in both of these, and its word
+  // means nothing unless its flag is set.
+  words: List<u64> = [],
   changed: Flags = Flags.new(),
 }
   claim @words.size == @frames.size * @layout.page_words(), @changed.bytes.size == @words.size
@@ -50,13 +55,8 @@ pub type Cache {
     }
   }
 
-// The main computer's copy of a word, if it has one.
-pub spec fn Cache.word(self, address: Address) -> u64? { @words.get(try @offset_of(address)) }
-
-// Whether that copy may differ from its server's.
-pub spec fn Cache.has_changed(self, address: Address) -> Bool {
-  @offset_of(address) is some(offset) and @changed.has(offset)
-}
+// Whether the main computer's copy of the word may differ from its server's.
+pub spec fn Cache.has_changed(self, address: Address) -> Bool { @word(address) is not none }
 
 pub spec fn Cache.has_same_words(self, other: Cache) -> Bool {
   @layout == other.layout and @words == other.words and @frame_of_page == other.frame_of_page
@@ -92,14 +92,21 @@ fn Cache.start_of(self, page: Size) -> Size {
   @offset_of(@layout.page_start(page)) else panic("the page is in the cache")
 }
 
-pub fn Cache.page(self, page: Size) -> [u64] {
-  claim result.size == @layout.page_words()
-  claim every address: Address {
-    if @layout.page_of(address) == page { @word(address) == result[@layout.within_page(address)] }
-  }
+// Returns the main computer's copy of a word, if it has changed it.
+pub fn Cache.word(self, address: Address) -> u64? {
+  offset = try @offset_of(address)
+  if @changed.has(offset) { @words[offset] } else { none }
+}
 
-  start = @start_of(page)
-  @words[start..start + @layout.page_words()]
+// Lays the page's changes over its server's words, which begin at the address.
+pub fn Cache.view(self, address: Address, at_home: [u64]) -> View {
+  require @layout.within_page(address) + at_home.size == @layout.page_words()
+  claim result.size() == at_home.size
+  claim every at, word in at_home { result.word_or_zero(at) == (@word(address + at) else word) }
+
+  start = @offset_of(address) else panic("the page is in the cache")
+  end = start + at_home.size
+  View { at_home, changed: @changed.bytes[start..end], changes: @words[start..end] }
 }
 
 pub fn Cache.note_use(edit self, offset: Size) {
@@ -108,20 +115,14 @@ pub fn Cache.note_use(edit self, offset: Size) {
   @frames[@layout.page_of(offset)].was_used = true
 }
 
-// Storing the value that's already there changes nothing, and so costs no traffic later.
 pub fn Cache.store(edit self, offset: Size, word: u64) {
   proved require @is_on_a_page(offset)
   claim @layout == old @layout
   claim every address: Address {
-    if (old self).offset_of(address) == offset and (old self).word(address) != word {
-      @word(address) == word and @has_changed(address)
-    } else {
-      @word(address) == (old self).word(address)
-        and @has_changed(address) == (old self).has_changed(address)
-    }
+    @word(address)
+      == if (old self).offset_of(address) == offset { some(word) } else { (old self).word(address) }
   }
 
-  if @words[offset] == word { return }
   @words[offset] = word
   @changed.set(offset)
   @frames[@layout.page_of(offset)].is_modified = true
@@ -194,10 +195,7 @@ pub fn Cache.discard(edit self, page: Size) {
   }
 
   claim every address: Address {
-    if @layout.page_of(address) != page {
-      @word(address) == (old self).word(address)
-        and @has_changed(address) == (old self).has_changed(address)
-    }
+    @word(address) == if @layout.page_of(address) == page { none } else { (old self).word(address) }
   }
 
   frame = @frame_of(page) else return
@@ -227,20 +225,12 @@ pub fn Cache.choose_victim(edit self) -> Size? {
   @frames[@hand].page
 }
 
-pub fn Cache.admit(edit self, page: Size, contents: [u64]) {
-  require not @has(page), contents.size == @layout.page_words()
-  claim @layout == old @layout
-  claim every address: Address { @has_changed(address) == (old self).has_changed(address) }
+pub fn Cache.admit(edit self, page: Size) {
+  require not @has(page)
+  claim @layout == old @layout, @has(page)
 
   // Only a page with no changes may be dropped.
-  claim every address: Address {
-    if @layout.page_of(address) == page {
-      @word(address) == contents[@layout.within_page(address)]
-    } else {
-      @word(address) == (old self).word(address)
-        or (@word(address) is none and not @has_changed(address))
-    }
-  }
+  claim every address: Address { @word(address) == (old self).word(address) }
 
   frame = if @has_room() { @first_empty } else { @hand }
   if not @has_room() {
@@ -257,12 +247,10 @@ pub fn Cache.admit(edit self, page: Size, contents: [u64]) {
   @frame_of_page[page] = u32(frame)
   if frame == @frames.size {
     @frames.push(Frame { page })
-    @words.extend(contents)
-    @changed.grow_by(contents.size)
+    @words.grow_by(@layout.page_words(), 0)
+    @changed.grow_by(@layout.page_words())
   } else {
     @frames[frame] = Frame { page }
-    start = @layout.page_start(frame)
-    @words[start..start + contents.size].copy_from(contents)
   }
 
   while @first_empty < @frames.size and @frames[@first_empty].page is not none { @first_empty += 1 }

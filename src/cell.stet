@@ -4,6 +4,7 @@
 // and then its data. An object that fits in a page is one cell. A larger one is a cell on each of
 // several pages in a row, so that any machine can scan a page without looking at another.
 import ./layout { Address, Layout }
+import ./view { View }
 
 pub data Header {
   words: Size,  // The size of the whole cell, with its header.
@@ -35,37 +36,37 @@ pub fn link_to(target: Address?) -> u64 {
   if target is some(address) { u64(address + 1) } else { 0 }
 }
 
-pub spec fn is_target(layout: Layout, address: Address, words: [u64], to: Int) -> Bool {
+pub spec fn is_target(layout: Layout, address: Address, words: View, to: Int) -> Bool {
   page_words = layout.page_words()
-  header = Int(words.get(0) else 0)
+  header = Int(words.word_or_zero(0))
   (header % 2 == 1 and to == (address / page_words + 1) * page_words)
-    or any at in 1..1 + header / 2 % page_words { (words.get(at) else 0) == to + 1 }
+    or any at in 1..1 + header / 2 % page_words { words.word_or_zero(at) == to + 1 }
 }
 
 // Adds each address that the cell keeps alive to `found`. `words` begins with its header.
-pub inline fn push_targets(layout: Layout, address: Address, words: [u64], edit found: List<u32>) {
-  claim words.size > 0
-  claim Int(words[0]) / 2 % layout.page_words() < words.size
+pub inline fn push_targets(layout: Layout, address: Address, words: View, edit found: List<u32>) {
+  claim Int(words.word_or_zero(0)) / 2 % layout.page_words() < words.size()
   claim every to: u32 {
     found.has(to) == ((old found).has(to) or is_target(layout, address, words, to))
   }
 
-  header = unpack(layout, words[0])
+  header = unpack(layout, words.word(0))
   if header.continues {
     found.push(u32(layout.page_start(layout.page_of(address) + 1)))
   }
 
-  for link in words[1..1 + header.links] {
+  for at in 1..1 + header.links {
+    link = words.word(at)
     if link != 0 { found.push(u32(link - 1)) }
   }
 }
 
 // Returns where each of a page's cells starts, within the page.
-pub fn starts(layout: Layout, page: [u64]) -> List<Size> {
+pub fn starts(layout: Layout, page: View) -> List<Size> {
   var found = List<Size>(), at = 0
-  while at < page.size and page[at] != 0 {
+  while at < page.size() and page.word(at) != 0 {
     found.push(at)
-    at += unpack(layout, page[at]).words
+    at += unpack(layout, page.word(at)).words
   }
 
   found

@@ -35,6 +35,11 @@ pub fn Layout.within_page(self, word: Size) -> Size { word & (@page_words() - 1)
 
 pub fn Layout.page_start(self, page: Size) -> Size { page << @page_shift }
 
+// Returns a machine's words from the offset to the end of its page.
+pub fn Layout.rest_of_page(self, words: [u64], offset: Size) -> [u64] {
+  words[offset..offset + @page_words() - @within_page(offset)]
+}
+
 pub fn Layout.home(self, address: Address) -> Size {
   claim result < @servers
 

@@ -7,6 +7,7 @@ import ./layout { Address, Layout }
 import ./network { Machine }
 import ./spec/graph { Graph, Share }
 import ./spec/mail { has_link }
+import ./view { View }
 
 pub type Marker {
   layout: Layout,
@@ -142,11 +143,21 @@ pub fn Marker.add_links(edit self, to: Machine, links: [u32]) {
 }
 
 // Marks all that can be reached without leaving this machine, and returns the links that lead off
-// it, apart from any that it has returned before. `locate` gives an address's offset in `words`, or
-// none if this machine mustn't scan it.
-pub inline fn Marker.trace(edit self, words: [u64], locate: fn(Address) -> Size?) -> List<u32> {
+// it, apart from any that it has returned before. `locate` gives an address's offset in this
+// machine's memory, or none if this machine mustn't scan it. `view_at` takes the address and that
+// offset, and gives the machine's words from there.
+pub inline fn Marker.trace(
+  edit self,
+  locate: fn(Address) -> Size?,
+  view_at: fn(Address, Size) -> View,
+) -> List<u32> {
   proved require every address: Address { locate(address) == @share.offset_of(address) }
-  proved require @share.is_up_to_date(words)
+  proved require every address: Address {
+    if @share.offset_of(address) is some(offset) and view_at(address, offset) returns words {
+      @share.graph.is_seen_in(address, words)
+    }
+  }
+
   claim @has_traced(old self, result)
 
   var leaving = List<u32>()
@@ -162,9 +173,8 @@ pub inline fn Marker.trace(edit self, words: [u64], locate: fn(Address) -> Size?
 
     address = @to_visit.pop() else return leaving
     if locate(address) is some(offset) {
-      proof graph.a_page_is_up_to_date(@share, words, address, offset)
       if @marks.add(offset) {
-        scan(@layout, address, words, offset, edit @to_visit, proof_only(@share.graph))
+        scan(@layout, address, view_at(address, offset), edit @to_visit, proof_only(@share.graph))
       }
 
       prove every to: Address {
@@ -204,24 +214,21 @@ pub fn Marker.marked_pages(self) -> BitSet {
   pages
 }
 
-// This is the only place where marking reads memory, and it reads just the offset's page.
+// This is the only place where marking reads memory, and it reads just the address's page.
 pub fn scan(
   layout: Layout,
   address: Address,
-  words: [u64],
-  offset: Size,
+  words: View,
   edit to_visit: List<u32>,
   newest: ProofOnly<Graph>,
 ) {
   // No machine ever scans an old copy of a page.
-  proved require newest.layout == layout, newest.is_page_at(address, words, offset)
+  proved require newest.layout == layout, newest.is_seen_in(address, words)
   claim every to: Address {
     to_visit.has(u32(to)) == ((old to_visit).has(u32(to)) or newest.links(address, to))
   }
 
-  page_end = layout.page_start(layout.page_of(offset) + 1)
-  cell.push_targets(layout, address, words[offset..page_end], edit to_visit)
-  prove page_end == offset + layout.page_words() - layout.within_page(offset)
+  cell.push_targets(layout, address, words, edit to_visit)
 }
 
 // Returns false if the address has been passed on already.

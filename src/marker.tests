@@ -1,5 +1,12 @@
 import ./objects { ObjectHeap }
 
+fn Marker.trace_page_0(edit self, heap: ObjectHeap) -> List<u32> {
+  @trace(
+    address => if address < 16 { address } else { none },
+    (address, _) => heap.memory.view(address),
+  )
+}
+
 test "a marker follows links on its own pages, and passes each of the others on once" {
   two_pages = Layout { servers: 1, page_shift: 4, stripe_shift: 4 }
   var heap = ObjectHeap.new(two_pages, 2)
@@ -19,13 +26,12 @@ test "a marker follows links on its own pages, and passes each of the others on 
     heap.set_link(from, slot, to)
   }
 
-  words = heap.memory.cache.page(0)
   var marker =
     Marker.new(two_pages, proof_only(Share { graph: heap.memory.graph([]), offsets: [] }))
   marker.add(first.address)
-  expect marker.trace(words, address => if address < 16 { address } else { none }) == [16]
+  expect marker.trace_page_0(heap) == [16]
   expect marker.marks.list() == [first.address, second.address]
 
   marker.add(garbage.address)
-  expect marker.trace(words, address => if address < 16 { address } else { none }) == [27]
+  expect marker.trace_page_0(heap) == [27]
 }

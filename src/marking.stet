@@ -223,10 +223,13 @@ fn Marking.trace_on_main(edit self, memory: Memory) -> List<u32> {
   claim @main_marker.has_traced(old @main_marker, result)
   claim identical(self, Marking { ..old self, main_marker: @main_marker })
 
-  @main_marker.trace(memory.cache.words, address => {
-    is_kept = @kept_pages.has(memory.layout.page_of(address))
-    if is_kept { memory.cache.offset_of(address) } else { none }
-  })
+  @main_marker.trace(
+    address => {
+      is_kept = @kept_pages.has(memory.layout.page_of(address))
+      if is_kept { memory.cache.offset_of(address) } else { none }
+    },
+    (address, _) => memory.view(address),
+  )
 }
 
 fn send_from_main(edit network: Network, batches: [Batch]) {

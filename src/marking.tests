@@ -57,7 +57,7 @@ fn World.pages_of(self, index: Int) -> List<Int> {
 
 // The answer mustn't depend on the methods, so these are chosen at random.
 fn World.any_decisions(edit self) -> List<Decision> {
-  var decisions = plan.decide(@heap.memory.layout, @heap.memory.cache)
+  var decisions = plan.decide(@heap.memory)
   for edit decision in decisions {
     decision.method = if @rng.chance(0.5) { :trace_here } else { :send_back }
   }
@@ -88,6 +88,10 @@ fn World.poison_stale_words(edit self, decisions: [Decision]) {
     }
 
     for address in addresses {
+      // The main computer needs its own copy of each of these words, as if it had changed it.
+      offset = memory.cache.offset_of(address) else panic("a modified page is in the cache")
+      word = memory.load(address)
+      memory.cache.store(offset, word)
       memory.servers[shape.home(address)][shape.offset_at_home(address)] = u64.max_value()
     }
   }
@@ -330,8 +334,7 @@ test "a list that changes server at every link costs one message for each" {
   var heap = ObjectHeap.new(Layout { servers: 3, page_shift: 1, stripe_shift: 1 }, 1)
   objects = List.filled_by(1000, _ => heap.allocate(1, 0))
   for at in 1..1000 { heap.set_link(objects[at - 1], 0, objects[at]) }
-  decisions = plan.decide(heap.memory.layout, heap.memory.cache)
-    .map(decision => Decision { ..decision, method: :send_back })
+  decisions = plan.decide(heap.memory).map(decision => Decision { ..decision, method: :send_back })
   marking = mark(edit heap.memory, [objects[0].address], decisions, Settings {})
   expect objects.all(object => marking.is_marked(heap.memory, object.address))
 

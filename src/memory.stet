@@ -2,6 +2,7 @@
 import ./cache { Cache, Capacity }
 import ./layout { Address, Layout, max_heap_words }
 import ./spec/graph { Graph }
+import ./view { View }
 
 pub type Memory {
   pub readonly layout: Layout,
@@ -32,12 +33,7 @@ pub spec fn Memory.graph(self, roots: [Address]) -> Graph {
   Graph { layout: @layout, words: range_list(0, max_heap_words).map(at => @word(at)), roots }
 }
 
-// Whether the cache knows of every word that's out of date on a server. That's so between pauses.
-pub spec fn Memory.is_coherent(self) -> Bool {
-  @cache.layout == @layout and every address: Address {
-    @cache.has_changed(address) or @word_at_home(address) == @word(address)
-  }
-}
+pub spec fn Memory.is_coherent(self) -> Bool { @cache.layout == @layout }
 
 pub spec fn Memory.loses_nothing(self, before: Memory) -> Bool {
   if before.is_coherent() {
@@ -48,7 +44,7 @@ pub spec fn Memory.loses_nothing(self, before: Memory) -> Bool {
 }
 
 pub spec fn Memory.has_nothing_at(self, address: Address) -> Bool {
-  @word_at_home(address) == 0 and @cache.word(address) is none
+  @word_at_home(address) == 0 and not @cache.has(@layout.page_of(address))
 }
 
 // Whether no machine has anything of these pages now, and the rest are as they were.
@@ -99,10 +95,29 @@ pub fn Memory.load(edit self, address: Address) -> u64 {
   claim @loses_nothing(old self)
   claim if (old self).is_coherent() { result == (old self).word(address) }
 
-  offset = @bring_in(address)
-  @cache.words[offset]
+  _ = @bring_in(address)
+  @newest(address)
 }
 
+fn Memory.newest(self, address: Address) -> u64 {
+  claim result == @word(address)
+
+  @cache.word(address) else @servers[@layout.home(address)][@layout.offset_at_home(address)]
+}
+
+// Returns the main computer's copy of a page that it has, from the address on. That isn't a use of
+// the page, and doesn't delay its eviction.
+pub fn Memory.view(self, address: Address) -> View {
+  claim if @is_coherent() {
+    @layout.within_page(address) + result.size() == @layout.page_words()
+      and every at in 0..result.size() { result.word_or_zero(at) == @word(address + at) }
+  }
+
+  words = @servers[@layout.home(address)]
+  @cache.view(address, @layout.rest_of_page(words, @layout.offset_at_home(address)))
+}
+
+// Storing the value that's already there changes nothing, and so costs no traffic later.
 pub fn Memory.store(edit self, address: Address, word: u64) {
   claim if (old self).is_coherent() {
     @is_coherent() and every each: Address {
@@ -117,7 +132,7 @@ pub fn Memory.store(edit self, address: Address, word: u64) {
     cache.no_two_words_share_an_offset(@cache, each, address)
   }
 
-  @cache.store(offset, word)
+  if word != @newest(address) { @cache.store(offset, word) }
 }
 
 // Returns the address's offset in the cache, after fetching its page if that's needed.
@@ -131,13 +146,12 @@ fn Memory.bring_in(edit self, address: Address) -> Size {
   }
 
   if @cache.choose_victim() is some(victim) and @cache.is_modified(victim) { @write_back(victim) }
-  page = @layout.page_of(address)
-  (home, start) = @place_at_home(page)
-  @cache.admit(page, @servers[home][start..start + @layout.page_words()])
+  @cache.admit(@layout.page_of(address))
   @cache.offset_of(address) else panic("the page was just admitted")
 }
 
-fn Memory.write_back(edit self, page: Size) {
+// Sends a page's changes to its server. The page stays in the cache.
+pub fn Memory.write_back(edit self, page: Size) {
   claim @loses_nothing(old self)
 
   (home, start) = @place_at_home(page)

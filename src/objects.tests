@@ -5,9 +5,8 @@ fn small_heap() -> ObjectHeap {
 
 fn ObjectHeap.targets(self, address: Address) -> List<u32> {
   layout = @memory.layout
-  page = @memory.cache.page(layout.page_of(address))
   var found = List<u32>()
-  cell.push_targets(layout, address, page[layout.within_page(address)..], edit found)
+  cell.push_targets(layout, address, @memory.view(address), edit found)
   found
 }
 
@@ -17,8 +16,8 @@ test "an object that doesn't fit in the rest of a page starts the next" {
     ((links, bytes)) => heap.allocate(links, bytes).address
   )
   expect addresses == [0, 1, 4, 6, 8] and heap.memory.page_count == 3
-  expect cell.starts(heap.memory.layout, heap.memory.cache.page(0)) == [0, 1]
-  expect cell.starts(heap.memory.layout, heap.memory.cache.page(1)) == [0, 2]
+  expect cell.starts(heap.memory.layout, heap.memory.view(0)) == [0, 1]
+  expect cell.starts(heap.memory.layout, heap.memory.view(4)) == [0, 2]
 }
 
 test "a large object is a chain of cells, and its data is never taken for links" {
@@ -39,7 +38,7 @@ test "a large object is a chain of cells, and its data is never taken for links"
 test "a write changes just the words that hold its bytes" {
   var heap = small_heap()
   object = heap.allocate(0, 24)
-  heap.memory.cache.mark_clean(0)
+  heap.memory.write_back(0)
   heap.write(object, 3, 0)
   expect heap.memory.cache.changes(0) == []
   heap.write(object, 15, 2)
@@ -85,7 +84,7 @@ test "an object on a freed page has none of the links or data that were there" {
   heap.set_link(first, 0, first)
   heap.free([0])
   expect heap.allocate(2, 0).address == first.address
-  expect heap.memory.cache.page(0)[1..] == [0, 0, 0]
+  expect List.filled_by(3, at => heap.memory.load(1 + at)) == [0, 0, 0]
 }
 
 // Placing touches no memory, so these needn't hold the 32 GiB.

@@ -2,9 +2,9 @@
 //
 // The estimates use only what the main computer knows before marking: the page, and its changes.
 // They assume that all of its cells are alive.
-import ./cache { Cache, Change }
+import ./cache { Change }
 import ./cell
-import ./layout { Layout }
+import ./memory { Memory }
 import ./wire
 
 // What a link or a page number typically takes in a set whose members are far apart.
@@ -31,12 +31,12 @@ pub spec fn Decision.is_cheapest(self) -> Bool {
   every other: Method { @estimate.of(@method) <= @estimate.of(other) }
 }
 
-pub fn decide(layout: Layout, cache: Cache) -> List<Decision> {
-  claim result.map(decision => decision.page) == cache.modified_pages()
+pub fn decide(memory: Memory) -> List<Decision> {
+  claim result.map(decision => decision.page) == memory.cache.modified_pages()
   claim every decision in result { decision.is_cheapest() }
 
-  cache.modified_pages().map(page => {
-    estimate = estimate_page(layout, cache, page)
+  memory.cache.modified_pages().map(page => {
+    estimate = estimate_page(memory, page)
     Decision { page, estimate, method: cheaper(estimate) }
   })
 }
@@ -46,12 +46,12 @@ fn cheaper(estimate: Estimate) -> Method {
   if estimate.trace_here < estimate.send_back { :trace_here } else { :send_back }
 }
 
-fn estimate_page(layout: Layout, cache: Cache, page: Size) -> Estimate {
-  crossings = count_crossings(layout, cache, page)
+fn estimate_page(memory: Memory, page: Size) -> Estimate {
+  crossings = count_crossings(memory, page)
   either_way = number_bytes * (1 + crossings.to_others)  // The 1 is for the page's own number.
   Estimate {
     trace_here: either_way + number_bytes * (crossings.entries + crossings.to_home),
-    send_back: either_way + change_bytes(cache.changes(page)),
+    send_back: either_way + change_bytes(memory.cache.changes(page)),
   }
 }
 
@@ -65,13 +65,13 @@ data Crossings {
   to_others: Int,
 }
 
-fn count_crossings(layout: Layout, cache: Cache, page: Size) -> Crossings {
+fn count_crossings(memory: Memory, page: Size) -> Crossings {
+  layout = memory.layout
   start = layout.page_start(page)
-  words = cache.page(page)
-  cells = cell.starts(layout, words)
+  cells = cell.starts(layout, memory.view(start))
   var targets = List<u32>()
   for at in cells {
-    cell.push_targets(layout, start + at, words[at..], edit targets)
+    cell.push_targets(layout, start + at, memory.view(start + at), edit targets)
   }
 
   targets.sort()
@@ -81,7 +81,8 @@ fn count_crossings(layout: Layout, cache: Cache, page: Size) -> Crossings {
   for to in targets {
     if layout.page_of(to) == page {
       inside += 1
-    } else if layout.home(to) == layout.home(start) and not cache.is_modified(layout.page_of(to)) {
+    } else if layout.home(to) == layout.home(start)
+        and not memory.cache.is_modified(layout.page_of(to)) {
       to_home += 1
     } else {
       to_others += 1

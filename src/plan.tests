@@ -1,12 +1,13 @@
 import ./marking
 import ./network { Settings }
 import ./objects { ObjectHeap }
+import ./layout { Layout }
 
 // Pages have 512 words, and pages 0 and 1 are on the first of two servers.
 const two_servers = Layout { servers: 2, page_shift: 9, stripe_shift: 10 }
 
 fn methods(heap: ObjectHeap) -> List<(Int, Method)> {
-  decide(two_servers, heap.memory.cache).map(decision => (decision.page, decision.method))
+  decide(heap.memory).map(decision => (decision.page, decision.method))
 }
 
 test "a page of new data is traced here" {
@@ -18,7 +19,7 @@ test "a page of new data is traced here" {
 test "a page of many objects with one small change is sent back" {
   var heap = ObjectHeap.new(two_servers, 8)
   objects = List.filled_by(100, _ => heap.allocate(1, 16))
-  heap.memory.cache.mark_clean(0)
+  heap.memory.write_back(0)
   expect methods(heap) == []
 
   heap.write(objects[7], 0, 8)
@@ -35,32 +36,29 @@ test "an estimate, worked by hand" {
   heap.set_link(first, 0, second)
   heap.set_link(first, 1, same_server)
   heap.set_link(first, 2, same_server)
-  for page in 0..3 { heap.memory.cache.mark_clean(page) }
+  for page in 0..3 { heap.memory.write_back(page) }
   heap.set_link(first, 3, other_server)
   heap.set_link(second, 0, same_server)
 
-  cache = heap.memory.cache
-  expect count_crossings(two_servers, cache, 0)
-    == Crossings { entries: 2, to_home: 1, to_others: 1 }
+  expect count_crossings(heap.memory, 0) == Crossings { entries: 2, to_home: 1, to_others: 1 }
 
   // The two changes take 19 bits each, and 1 and 2 bits for their positions.
-  expect decide(two_servers, cache)[0].estimate == Estimate { trace_here: 4 + 6, send_back: 4 + 6 }
-  expect decide(two_servers, cache)[0].method == :send_back
+  expect decide(heap.memory)[0].estimate == Estimate { trace_here: 4 + 6, send_back: 4 + 6 }
+  expect decide(heap.memory)[0].method == :send_back
 }
 
 test "a cycle within a page still has to be entered" {
   var heap = ObjectHeap.new(two_servers, 8)
   object = heap.allocate(1, 0)
   heap.set_link(object, 0, object)
-  expect count_crossings(two_servers, heap.memory.cache, 0).entries == 1
+  expect count_crossings(heap.memory, 0).entries == 1
 }
 
 test "a link to another modified page favors neither method" {
   var heap = ObjectHeap.new(two_servers, 8)
   object = heap.allocate(1, 0)
   heap.set_link(object, 0, heap.allocate(511, 0))
-  expect count_crossings(two_servers, heap.memory.cache, 0)
-    == Crossings { entries: 1, to_home: 0, to_others: 1 }
+  expect count_crossings(heap.memory, 0) == Crossings { entries: 1, to_home: 0, to_others: 1 }
 }
 
 // Evicts every page, by making an object that's twice as large as the cache, and then reading it.
@@ -71,7 +69,7 @@ fn ObjectHeap.write_everything_back(edit self) {
 
 // Returns the bytes of a pause's messages, without their headers and credit.
 fn body_bytes(take heap: ObjectHeap, root: Int, method: Method) -> Int {
-  decisions = decide(heap.memory.layout, heap.memory.cache).map(each => Decision { ..each, method })
+  decisions = decide(heap.memory).map(each => Decision { ..each, method })
   marking.mark(edit heap.memory, [root], decisions, Settings {}).network.traffic.body_bytes
 }
 
@@ -89,7 +87,7 @@ fn estimated_and_real(entries: Size, exits: Size, written: Size) -> (Estimate, E
   if_clean = body_bytes(heap, root.address, :send_back)
 
   heap.write(first, 0, 8 * written)
-  [decision] = decide(heap.memory.layout, heap.memory.cache) else panic("one page is modified")
+  [decision] = decide(heap.memory) else panic("one page is modified")
   real = Estimate {
     trace_here: body_bytes(heap, root.address, :trace_here) - if_clean,
     send_back: body_bytes(heap, root.address, :send_back) - if_clean,

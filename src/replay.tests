@@ -191,8 +191,8 @@ fn Replay.fields_of(self, name: Str) -> List<u64> {
   List
     .filled_by(object.words(shape), at => object.address + at)
     .filter(address => address != object.address and shape.within_page(address) != 0)
-    .map(address => match memory.cache.offset_of(address) {
-      some(offset) => memory.cache.words[offset]
+    .map(address => match memory.cache.word(address) {
+      some(word) => word
       none => memory.servers[shape.home(address)][shape.offset_at_home(address)]
     })
 }
@@ -306,7 +306,7 @@ fn Replay.traffic_with(self, decisions: [Decision]) -> Traffic {
   marking.mark(edit memory, @roots.keys(), decisions, @settings).network.traffic
 }
 
-fn Replay.plan(self) -> List<Decision> { plan.decide(@heap.memory.layout, @heap.memory.cache) }
+fn Replay.plan(self) -> List<Decision> { plan.decide(@heap.memory) }
 
 fn Replay.bytes_if_all(self, method: Method) -> Int {
   @traffic_with(@plan().map(each => Decision { ..each, method })).bytes()

@@ -8,6 +8,7 @@ import ./outbox { Outbox }
 import ./routing { Batch }
 import ./spec/mail { Worker, has_worked, is_true }
 import ./spec/pause { Pause, a_briefed_server_is_up_to_date, a_server_has_whole_pages }
+import ./view { View }
 
 // An idle server keeps its credit for this many of the longest delays. More links usually come,
 // and then the credit can leave with the next batch, and needs no message of its own.
@@ -163,8 +164,10 @@ fn Server.trace(edit self, words: [u64]) -> List<u32>? {
   proved require @may_hold(words)
 
   // Nothing is scanned before the briefing, or on a page that the briefing called stale.
-  claim before marker.scan(offset: scanned) {
-    old @stale_pages is some(pages) and not pages.has(old @layout.page_of(scanned))
+  claim before marker.scan(address: scanned) {
+    old @layout.home(scanned) == old @number
+      and old @stale_pages is some(pages)
+      and not pages.has(old @layout.page_of(old @layout.offset_at_home(scanned)))
   }
 
   claim @number == old @number,
@@ -180,11 +183,14 @@ fn Server.trace(edit self, words: [u64]) -> List<u32>? {
   stale_pages = try @stale_pages
   (layout, number) = (@layout, @number)
   proof a_briefed_server_is_up_to_date(@pause, number, words)
-  @marker.trace(words, address => {
-    if layout.home(address) != number { return none }
-    offset = layout.offset_at_home(address)
-    if stale_pages.has(layout.page_of(offset)) { none } else { offset }
-  })
+  @marker.trace(
+    address => {
+      if layout.home(address) != number { return none }
+      offset = layout.offset_at_home(address)
+      if stale_pages.has(layout.page_of(offset)) { none } else { offset }
+    },
+    (_, offset) => View { at_home: layout.rest_of_page(words, offset) },
+  )
 }
 
 // A server that holds links back keeps a share of its credit, so that marking can't end without

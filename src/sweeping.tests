@@ -10,7 +10,7 @@ fn heap_of_pages(count: Size, servers: Int, cache_pages: Int) -> ObjectHeap {
 }
 
 fn ObjectHeap.verdict(edit self, root_pages: [Int], method: Method) -> Verdict {
-  decisions = plan.decide(@memory.layout, @memory.cache).map(each => Decision { ..each, method })
+  decisions = plan.decide(@memory).map(each => Decision { ..each, method })
   marked = marking.mark(edit @memory, root_pages.map(page => 2 * page), decisions, Settings {})
   judge(marked, @memory, @space.in_use.list())
 }

@@ -1,5 +1,6 @@
 // An ordinary trace, as a definition. It knows nothing of machines, caches or messages.
 import ../layout { Address, Layout }
+import ../view { View }
 
 // The whole heap as one array, and the addresses that a trace starts from.
 pub spec data Graph { layout: Layout, words: List<u64>, roots: List<Address> }
@@ -111,16 +112,16 @@ pub spec fn Share.is_up_to_date(self, words: [u64]) -> Bool {
   }
 }
 
-// Whether `words` has the graph's data from this address to the end of its page.
-pub spec fn Graph.is_page_at(self, address: Address, words: [u64], offset: Size) -> Bool {
-  every at in offset..offset + @layout.page_words() - @layout.within_page(offset) {
-    (words.get(at) else 0) == @word(address + at - offset)
-  }
+// Whether the view has the graph's data from this address on.
+pub spec fn Graph.is_seen_in(self, address: Address, words: View) -> Bool {
+  every at in 0..words.size() { words.word_or_zero(at) == @word(address + at) }
 }
 
 pub proof fn a_page_is_up_to_date(share: Share, words: [u64], address: Address, offset: Size) {
   require share.is_whole_pages(), share.is_up_to_date(words), share.offset_of(address) == offset
-  claim share.graph.is_page_at(address, words, offset)
+  claim if share.graph.layout.rest_of_page(words, offset) returns at_home {
+    share.graph.is_seen_in(address, View { at_home })
+  }
 
   layout = share.graph.layout
   prove every at in offset..offset + layout.page_words() - layout.within_page(offset) {
