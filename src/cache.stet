@@ -115,17 +115,31 @@ pub fn Cache.note_use(edit self, offset: Size) {
   @frames[@layout.page_of(offset)].was_used = true
 }
 
-pub fn Cache.store(edit self, offset: Size, word: u64) {
-  proved require @is_on_a_page(offset)
+// Stores the words from the address on, in one page. `at_home` has the server's copy of them.
+// Storing the value that's already there changes nothing, and so costs no traffic later.
+pub fn Cache.store(edit self, address: Address, words: [u64], at_home: [u64]) {
+  require @layout.within_page(address) + words.size <= @layout.page_words(),
+    at_home.size == words.size
   claim @layout == old @layout
-  claim every address: Address {
-    @word(address)
-      == if (old self).offset_of(address) == offset { some(word) } else { (old self).word(address) }
+  claim every each: Address {
+    @word(each)
+      == if words.get(each - address) is some(word)
+          and word != ((old self).word(each) else at_home[each - address]) {
+            some(word)
+          } else {
+            (old self).word(each)
+          }
   }
 
-  @words[offset] = word
-  @changed.set(offset)
-  @frames[@layout.page_of(offset)].is_modified = true
+  start = @offset_of(address) else panic("the page is in the cache")
+  edit frame = @frames[@layout.page_of(start)]
+  for at, word in words {
+    offset = start + at
+    if word == if @changed.has(offset) { @words[offset] } else { at_home[at] } { continue }
+    @words[offset] = word
+    @changed.set(offset)
+    frame.is_modified = true
+  }
 }
 
 // Returns them in ascending order.

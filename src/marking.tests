@@ -89,9 +89,7 @@ fn World.poison_stale_words(edit self, decisions: [Decision]) {
 
     for address in addresses {
       // The main computer needs its own copy of each of these words, as if it had changed it.
-      offset = memory.cache.offset_of(address) else panic("a modified page is in the cache")
-      word = memory.load(address)
-      memory.cache.store(offset, word)
+      memory.cache.store(address, [memory.load(address)], [u64.max_value()])
       memory.servers[shape.home(address)][shape.offset_at_home(address)] = u64.max_value()
     }
   }

@@ -95,13 +95,7 @@ pub fn Memory.load(edit self, address: Address) -> u64 {
   claim @loses_nothing(old self)
   claim if (old self).is_coherent() { result == (old self).word(address) }
 
-  _ = @bring_in(address)
-  @newest(address)
-}
-
-fn Memory.newest(self, address: Address) -> u64 {
-  claim result == @word(address)
-
+  @bring_in(address)
   @cache.word(address) else @servers[@layout.home(address)][@layout.offset_at_home(address)]
 }
 
@@ -117,37 +111,27 @@ pub fn Memory.view(self, address: Address) -> View {
   @cache.view(address, @layout.rest_of_page(words, @layout.offset_at_home(address)))
 }
 
-// Storing the value that's already there changes nothing, and so costs no traffic later.
-pub fn Memory.store(edit self, address: Address, word: u64) {
+// Stores the words from the address on. They have to be on one page.
+pub fn Memory.store(edit self, address: Address, words: [u64]) {
+  require @layout.within_page(address) + words.size <= @layout.page_words()
   claim if (old self).is_coherent() {
     @is_coherent() and every each: Address {
-      @word(each) == if each == address { word } else { (old self).word(each) }
+      @word(each) == (words.get(each - address) else (old self).word(each))
     }
   }
 
-  offset = @bring_in(address)
-  prove every each: Address {
-    if @cache.offset_of(each) == offset { each == address }
-  } by {
-    cache.no_two_words_share_an_offset(@cache, each, address)
-  }
-
-  if word != @newest(address) { @cache.store(offset, word) }
+  @bring_in(address)
+  start = @layout.offset_at_home(address)
+  @cache.store(address, words, @servers[@layout.home(address)][start..start + words.size])
 }
 
-// Returns the address's offset in the cache, after fetching its page if that's needed.
-fn Memory.bring_in(edit self, address: Address) -> Size {
+// Notes a use of the address's page, or fetches it if the cache doesn't have it.
+fn Memory.bring_in(edit self, address: Address) {
   claim @loses_nothing(old self)
-  claim @cache.offset_of(address) == result
 
-  if @cache.offset_of(address) is some(offset) {
-    @cache.note_use(offset)
-    return offset
-  }
-
+  if @cache.offset_of(address) is some(offset) { return @cache.note_use(offset) }
   if @cache.choose_victim() is some(victim) and @cache.is_modified(victim) { @write_back(victim) }
   @cache.admit(@layout.page_of(address))
-  @cache.offset_of(address) else panic("the page was just admitted")
 }
 
 // Sends a page's changes to its server. The page stays in the cache.

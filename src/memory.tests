@@ -9,16 +9,17 @@ fn small_memory(cache_pages: Capacity) -> Memory {
 
 type SmallAddress = Int where 0 <= it < 32
 type SmallCapacity = Int where 1 <= it <= 9
-type Access = load(SmallAddress) | store(SmallAddress, u64) | erase_page_of(SmallAddress)
+type Access = load(SmallAddress) | store(SmallAddress, List<u64>) | erase_page_of(SmallAddress)
 
 test "paging never loses a write" (cache_pages: SmallCapacity, accesses: List<Access>) {
   var memory = small_memory(cache_pages), plain = [u64(0); 32]
   for access in accesses {
     match access {
       :load(address) => expect memory.load(address) == plain[address]
-      :store(address, word) => {
-        memory.store(address, word)
-        plain[address] = word
+      :store(address, offered) => {
+        words = offered.first_items(4 - address % 4)
+        memory.store(address, words)
+        plain[address..address + words.size].copy_from(words)
       }
       :erase_page_of(address) => {
         page = address / 4
@@ -44,7 +45,7 @@ test "paging never loses a write" (cache_pages: SmallCapacity, accesses: List<Ac
 
 test "a server's copy is stale until the page is evicted" {
   var memory = small_memory(1)
-  memory.store(9, 77)
+  memory.store(9, [77])
   expect memory.cache.modified_pages() == [2] and memory.servers[1][1] == 0
   expect memory.cache.changes(2) == [Change { address: 9, word: 77 }]
 
@@ -54,8 +55,13 @@ test "a server's copy is stale until the page is evicted" {
 
 test "storing the same value doesn't modify a page" {
   var memory = small_memory(1)
-  memory.store(9, 0)
+  memory.store(9, [0])
   expect memory.cache.modified_pages() == []
+
+  memory.store(8, [5, 6, 7])
+  _ = memory.load(0)
+  memory.store(8, [5, 0, 7, 0])
+  expect memory.cache.changes(2) == [Change { address: 9, word: 0 }]
 }
 
 test "a page that was used since the last eviction gets a second chance" {
@@ -70,9 +76,9 @@ fn Memory.cached_pages(self) -> List<Int> {
 
 test "an erased page is zeros on every machine, and isn't modified" {
   var memory = small_memory(1)
-  memory.store(9, 77)
+  memory.store(9, [77])
   _ = memory.load(0)
-  memory.store(10, 78)
+  memory.store(10, [78])
   memory.erase(2)
   expect memory.cached_pages() == [] and memory.cache.modified_pages() == []
   expect memory.servers[1].all(word => word == 0)

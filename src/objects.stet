@@ -10,6 +10,8 @@ import ./memory { Memory }
 import ./space { Space }
 import ./spec/graph { Graph, a_link_is_followed }
 
+const words_at_a_time = 32  // How much data is made and stored at once.
+
 pub type Object { pub readonly address: Address, links: Size, data_bytes: Size }
 
 pub table Refusal | message: Str {
@@ -267,7 +269,7 @@ fn write_headers(edit memory: Memory, object: Object) {
 
     start: Address = object.address + layout.page_start(index)
     proof a_cell_is_on_one_page(object, layout, cells, index, start)
-    memory.store(start, header.pack(layout))
+    memory.store(start, [header.pack(layout)])
   }
 }
 
@@ -278,7 +280,7 @@ pub fn ObjectHeap.set_link(edit self, object: Object, slot: Size, target: Object
   }
 
   if slot >= object.links { fail Refusal.no_such_slot }
-  @memory.store(object.field_address(@memory.layout, slot), cell.link_to(target?.address))
+  @memory.store(object.field_address(@memory.layout, slot), [cell.link_to(target?.address)])
 }
 
 // Gives a new value to each word that holds one of these bytes of the object's data.
@@ -291,9 +293,16 @@ pub fn ObjectHeap.write(edit self, object: Object, offset: Size, bytes: Size) {
 
   if offset + bytes > object.data_bytes { fail Refusal.outside_data }
   if bytes == 0 { return }
-  for word in offset / word_bytes..(offset + bytes).ceil_div(word_bytes) {
-    address = object.field_address(@memory.layout, object.links + word)
-    @memory.store(address, splitmix.next(edit @data_state))
+  layout = @memory.layout
+  end = object.links + (offset + bytes).ceil_div(word_bytes)
+  var field = object.links + offset / word_bytes, words = [u64(0); words_at_a_time]
+  while field < end {
+    address = object.field_address(layout, field)
+    count =
+      min(min(end - field, layout.page_words() - layout.within_page(address)), words_at_a_time)
+    for edit word in words[..count] { word = splitmix.next(edit @data_state) }
+    @memory.store(address, words[..count])
+    field += count
   }
 }
 

@@ -15,7 +15,7 @@ pub spec fn View.word_or_zero(self, at: Int) -> u64 {
   (if @changed.get(at) == 1 { @changes.get(at) } else { @at_home.get(at) }) else 0
 }
 
-pub fn View.word(self, at: Size) -> u64 {
+pub inline fn View.word(self, at: Size) -> u64 {
   require at < @at_home.size
   claim result == @word_or_zero(at)
 
