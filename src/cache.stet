@@ -7,13 +7,20 @@ part proofs/cache
 import ./flags { Flags }
 import ./layout { Address, Layout }
 import ./view { View }
+import ./wire
 
 pub type Capacity = Int where it >= 1
 
 pub data Change { address: Address, word: u64 }
 
 // A frame is empty once its page has been discarded.
-type Frame { page: Size?, was_used: Bool = true, is_modified: Bool = false }
+type Frame {
+  page: Size?,
+  was_used: Bool = true,
+  is_modified: Bool = false,
+  changes_end: u32 = 0,  // Where in the page the last change ends.
+  change_bits: u32 = 0,  // A running total, so that no pause has to go over the changes for it.
+}
 
 pub type Cache {
   pub readonly layout: Layout,
@@ -135,11 +142,44 @@ pub fn Cache.store(edit self, address: Address, words: [u64], at_home: [u64]) {
   edit frame = @frames[@layout.page_of(start)]
   for at, word in words {
     offset = start + at
-    if word == if @changed.has(offset) { @words[offset] } else { at_home[at] } { continue }
+    was_changed = @changed.has(offset)
+    had = if was_changed { @words[offset] } else { at_home[at] }
+    if word == had { continue }
+    bits = if was_changed {
+      -wire.word_bits(had)
+    } else {
+      added_gap_bits(@layout, @changed, frame, offset)
+    }
+
+    frame.change_bits = u32(frame.change_bits + bits + wire.word_bits(word))
+    frame.changes_end = max(frame.changes_end, u32(@layout.within_page(offset) + 1))
+    frame.is_modified = true
     @words[offset] = word
     @changed.set(offset)
-    frame.is_modified = true
   }
+}
+
+// Returns what a change at the offset adds to the code for the positions of its frame's changes.
+// That has the gap before each one, and the first counts as having none.
+inline fn added_gap_bits(layout: Layout, changed: Flags, frame: Frame, offset: Size) -> Int {
+  start = offset - layout.within_page(offset)
+  end = start + frame.changes_end
+  if offset >= end {
+    return gap_bits(if end > start { end - 1 } else { none }, offset)
+  }
+
+  before = changed.last_in(start, offset)
+  after = changed.first_in(offset, end) else panic("the last change comes later")
+  gap_bits(before, offset) + gap_bits(offset, after) - gap_bits(before, after)
+}
+
+fn gap_bits(before: Size?, offset: Size) -> Int {
+  wire.gap_bits(if before is some(earlier) { u32(offset - earlier - 1) } else { 0 })
+}
+
+// Returns about how many bits a briefing would take for the page's changes.
+pub fn Cache.change_bits(self, page: Size) -> Size {
+  @frames[@layout.page_of(@start_of(page))].change_bits
 }
 
 // Returns them in ascending order.
@@ -197,7 +237,8 @@ pub fn Cache.mark_clean(edit self, page: Size) {
 
   start = @start_of(page)
   @changed.clear(start, start + @layout.page_words())
-  @frames[@layout.page_of(start)].is_modified = false
+  edit frame = @frames[@layout.page_of(start)]
+  frame = Frame { page: frame.page, was_used: frame.was_used }
 }
 
 // Drops the page, if it's here, along with any changes to it. The next pages to come take its room.

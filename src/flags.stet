@@ -50,6 +50,20 @@ pub fn Flags.first_in(self, start: Size, end: Size) -> Size? {
   none
 }
 
+// Returns the last flag that's set in `start..end`.
+pub fn Flags.last_in(self, start: Size, end: Size) -> Size? {
+  var at = end
+  while at > start {
+    block = (at - 1) / block_size
+    from = max(block * block_size, start)
+    if @bytes[from..at].find_last(1) is some(distance) { return from + distance }
+    first_block = start / block_size
+    at = (first_block + (try @blocks[first_block..block].find_last(1)) + 1) * block_size
+  }
+
+  none
+}
+
 // Returns the start and the end of the first run of set flags in `start..end`.
 pub fn Flags.first_run(self, start: Size, end: Size) -> (Size, Size)? {
   claim if result is some((first, after)) {

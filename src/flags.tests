@@ -22,6 +22,7 @@ test "a search finds what a look at every flag does" (seed: Int) {
     (start, end) = (min(a, b), max(a, b))
     expected = List.filled_by(end - start, at => start + at).filter(at => plain[at])
     expect flags.first_in(start, end) == expected.first()
+    expect flags.last_in(start, end) == expected.last()
 
     var found = List<Int>(), next = start
     while flags.first_run(next, end) is some((first, after)) {

@@ -1,4 +1,6 @@
+import random
 import ./cache { Change }
+import ./wire
 
 // Eight pages of four words, on three servers.
 fn small_memory(cache_pages: Capacity) -> Memory {
@@ -41,6 +43,35 @@ test "paging never loses a write" (cache_pages: SmallCapacity, accesses: List<Ac
   }
 
   expect List.filled_by(8, page => page).count(page => memory.cache.has(page)) <= cache_pages
+}
+
+fn bits_counted_afresh(changes: [Change]) -> Int {
+  var bits = 0
+  for at, change in changes {
+    gap = if at == 0 { 0 } else { change.address - changes[at - 1].address - 1 }
+    bits += wire.gap_bits(u32(gap)) + wire.word_bits(change.word)
+  }
+
+  bits
+}
+
+test "a page's running total of bits is that of its changes" (seed: Int) {
+  var rng = random.new(seed)
+  shape = Layout { servers: 2, page_shift: rng.between(1, 12), stripe_shift: 12 }
+  var memory = Memory.new(shape, 2)
+  for _ in 0..3 { memory.add_page() }
+  for _ in 0..100 {
+    page = if rng.chance(0.05) { 2 } else { rng.below(2) }
+    at = rng.below(shape.page_words())
+    count = min(rng.between(1, 3), shape.page_words() - at)
+    memory.store(
+      shape.page_start(page) + at,
+      List.filled_by(count, _ => u64(rng.below(3)) << rng.below(63)),
+    )
+    if rng.chance(0.02) { memory.write_back(page) }
+    expect memory.cache.change_bits(page) == bits_counted_afresh(memory.cache.changes(page))
+    if rng.chance(0.02) { memory.erase(page) }
+  }
 }
 
 test "a server's copy is stale until the page is evicted" {

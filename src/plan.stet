@@ -2,10 +2,8 @@
 //
 // The estimates use only what the main computer knows before marking: the page, and its changes.
 // They assume that all of its cells are alive.
-import ./cache { Change }
 import ./cell
 import ./memory { Memory }
-import ./wire
 
 // What a link or a page number typically takes in a set whose members are far apart.
 const number_bytes = 2
@@ -51,7 +49,7 @@ fn estimate_page(memory: Memory, page: Size) -> Estimate {
   either_way = number_bytes * (1 + crossings.to_others)  // The 1 is for the page's own number.
   Estimate {
     trace_here: either_way + number_bytes * (crossings.entries + crossings.to_home),
-    send_back: either_way + change_bytes(memory.cache.changes(page)),
+    send_back: either_way + memory.cache.change_bits(page).ceil_div(8),
   }
 }
 
@@ -91,14 +89,4 @@ fn count_crossings(memory: Memory, page: Size) -> Crossings {
 
   // A cell that nothing on its page links to can only be reached from outside, and so can a cycle.
   Crossings { entries: max(cells.size - inside, 1), to_home, to_others }
-}
-
-fn change_bytes(changes: [Change]) -> Int {
-  var bits = 0
-  for at, change in changes {
-    gap = if at == 0 { 0 } else { change.address - changes[at - 1].address - 1 }
-    bits += wire.gap_bits(u32(gap)) + wire.word_bits(change.word)
-  }
-
-  bits.ceil_div(8)
 }
