@@ -36,6 +36,10 @@ pub fn link_to(target: Address?) -> u64 {
   if target is some(address) { u64(address + 1) } else { 0 }
 }
 
+pub fn target_of(link: u64) -> Address? {
+  if link == 0 { none } else { Int(link - 1) }
+}
+
 pub spec fn is_target(layout: Layout, address: Address, words: View, to: Int) -> Bool {
   page_words = layout.page_words()
   header = Int(words.word_or_zero(0))

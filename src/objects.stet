@@ -5,6 +5,7 @@ import bitset { BitSet }
 import splitmix
 import ./cache { Capacity }
 import ./cell { Header }
+import ./census { Censuses }
 import ./layout { Address, Layout, max_heap_words, word_bytes }
 import ./memory { Memory }
 import ./space { Space }
@@ -27,6 +28,7 @@ pub Refusal is Shown {
 pub type ObjectHeap {
   pub memory: Memory,
   pub readonly space: Space,
+  pub readonly censuses: Censuses = Censuses.new(),
   top: Size = 0,        // Where the object that was made last ends.
   data_state: u64 = 0,  // Generates the data, so that it doesn't compress unrealistically well.
 }
@@ -193,10 +195,19 @@ pub fn ObjectHeap.free(edit self, pages: [Size]) {
     invariant @memory.has_erased(old @memory, pages[.._at])
 
     @memory.erase(page)
+    @censuses.drop(page)
     in_use.remove(page)
   }
 
   @space = Space.new(in_use, @space.limit)
+}
+
+// Call this before a pause's estimates, so that later ones needn't count the same pages again.
+pub fn ObjectHeap.take_censuses(edit self) {
+  claim identical(self, ObjectHeap { ..old self, censuses: @censuses })
+  claim every object: Object { @holds(object) == (old self).holds(object) }
+
+  @censuses.take_missing(@memory)
 }
 
 // The new object's slots are empty, and all of its data is written.
@@ -226,6 +237,9 @@ pub fn ObjectHeap.allocate(edit self, links: Size, data_bytes: Size) -> Object {
   }
 
   write_headers(edit @memory, object)
+
+  // Any other pages were free, so have none.
+  @censuses.note_new_cell(layout.page_of(object.address))
   @write(object, 0, data_bytes)
   prove every other: Object {
     if (old @memory).is_coherent() and (old self).holds(other) {
@@ -280,7 +294,10 @@ pub fn ObjectHeap.set_link(edit self, object: Object, slot: Size, target: Object
   }
 
   if slot >= object.links { fail Refusal.no_such_slot }
-  @memory.store(object.field_address(@memory.layout, slot), [cell.link_to(target?.address)])
+  address = object.field_address(@memory.layout, slot)
+  was = cell.target_of(@memory.load(address))
+  @memory.store(address, [cell.link_to(target?.address)])
+  @censuses.note_link(@memory.layout.page_of(address), was, target?.address)
 }
 
 // Gives a new value to each word that holds one of these bytes of the object's data.

@@ -2,7 +2,7 @@
 //
 // The estimates use only what the main computer knows before marking: the page, and its changes.
 // They assume that all of its cells are alive.
-import ./cell
+import ./census { Census, Censuses }
 import ./memory { Memory }
 
 // What a link or a page number typically takes in a set whose members are far apart.
@@ -29,12 +29,18 @@ pub spec fn Decision.is_cheapest(self) -> Bool {
   every other: Method { @estimate.of(@method) <= @estimate.of(other) }
 }
 
-pub fn decide(memory: Memory) -> List<Decision> {
+// A page that has no census yet is counted now.
+pub fn decide(memory: Memory, censuses: Censuses = Censuses.new()) -> List<Decision> {
   claim result.map(decision => decision.page) == memory.cache.modified_pages()
   claim every decision in result { decision.is_cheapest() }
 
   memory.cache.modified_pages().map(page => {
-    estimate = estimate_page(memory, page)
+    estimate = if censuses.get(page) is some(census) {
+      estimate_page(memory, page, census)
+    } else {
+      estimate_page(memory, page, Census.of(memory, page))
+    }
+
     Decision { page, estimate, method: cheaper(estimate) }
   })
 }
@@ -44,8 +50,8 @@ fn cheaper(estimate: Estimate) -> Method {
   if estimate.trace_here < estimate.send_back { :trace_here } else { :send_back }
 }
 
-fn estimate_page(memory: Memory, page: Size) -> Estimate {
-  crossings = count_crossings(memory, page)
+fn estimate_page(memory: Memory, page: Size, census: Census) -> Estimate {
+  crossings = count_crossings(memory, census)
   either_way = number_bytes * (1 + crossings.to_others)  // The 1 is for the page's own number.
   Estimate {
     trace_here: either_way + number_bytes * (crossings.entries + crossings.to_home),
@@ -63,30 +69,16 @@ data Crossings {
   to_others: Int,
 }
 
-fn count_crossings(memory: Memory, page: Size) -> Crossings {
-  layout = memory.layout
-  start = layout.page_start(page)
-  cells = cell.starts(layout, memory.view(start))
-  var targets = List<u32>()
-  for at in cells {
-    cell.push_targets(layout, start + at, memory.view(start + at), edit targets)
-  }
-
-  targets.sort()
-  targets.dedup()
-
-  var inside = 0, to_home = 0, to_others = 0
-  for to in targets {
-    if layout.page_of(to) == page {
-      inside += 1
-    } else if layout.home(to) == layout.home(start)
-        and not memory.cache.is_modified(layout.page_of(to)) {
-      to_home += 1
+fn count_crossings(memory: Memory, census: Census) -> Crossings {
+  var to_home = 0, to_others = census.on_other_servers
+  for each in census.on_home {
+    if memory.cache.is_modified(each.page) {
+      to_others += each.targets
     } else {
-      to_others += 1
+      to_home += each.targets
     }
   }
 
   // A cell that nothing on its page links to can only be reached from outside, and so can a cycle.
-  Crossings { entries: max(cells.size - inside, 1), to_home, to_others }
+  Crossings { entries: max(census.cells - census.inside, 1), to_home, to_others }
 }

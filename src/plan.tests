@@ -10,6 +10,10 @@ fn methods(heap: ObjectHeap) -> List<(Int, Method)> {
   decide(heap.memory).map(decision => (decision.page, decision.method))
 }
 
+fn first_crossings(heap: ObjectHeap) -> Crossings {
+  count_crossings(heap.memory, Census.of(heap.memory, 0))
+}
+
 test "a page of new data is traced here" {
   var heap = ObjectHeap.new(two_servers, 8)
   for _ in 0..4 { _ = heap.allocate(1, 1000) }
@@ -40,7 +44,7 @@ test "an estimate, worked by hand" {
   heap.set_link(first, 3, other_server)
   heap.set_link(second, 0, same_server)
 
-  expect count_crossings(heap.memory, 0) == Crossings { entries: 2, to_home: 1, to_others: 1 }
+  expect first_crossings(heap) == Crossings { entries: 2, to_home: 1, to_others: 1 }
 
   // The two changes take 19 bits each, and 1 and 2 bits for their positions.
   expect decide(heap.memory)[0].estimate == Estimate { trace_here: 4 + 6, send_back: 4 + 6 }
@@ -51,14 +55,14 @@ test "a cycle within a page still has to be entered" {
   var heap = ObjectHeap.new(two_servers, 8)
   object = heap.allocate(1, 0)
   heap.set_link(object, 0, object)
-  expect count_crossings(heap.memory, 0).entries == 1
+  expect first_crossings(heap).entries == 1
 }
 
 test "a link to another modified page favors neither method" {
   var heap = ObjectHeap.new(two_servers, 8)
   object = heap.allocate(1, 0)
   heap.set_link(object, 0, heap.allocate(511, 0))
-  expect count_crossings(heap.memory, 0) == Crossings { entries: 1, to_home: 0, to_others: 1 }
+  expect first_crossings(heap) == Crossings { entries: 1, to_home: 0, to_others: 1 }
 }
 
 // Evicts every page, by making an object that's twice as large as the cache, and then reading it.

@@ -142,7 +142,8 @@ pub fn Replay.pause(edit self) -> Outcome {
   @pauses += 1
   objects_before = @objects.size
   remote_pages = @remote_pages()
-  decisions = plan.decide(@heap.memory)
+  @heap.take_censuses()
+  decisions = plan.decide(@heap.memory, @heap.censuses)
   marked = marking.mark(edit @heap.memory, @roots.keys(), decisions, @settings)
   drop_unmarked(edit @objects, marked, @heap.memory)
   prove every page: Size { marked.has_marked_page(page) == newest.reaches_page(page) }

@@ -1,0 +1,101 @@
+// Counts a page's cells and the targets of its links, for the estimates.
+//
+// A large page's census is kept up to date once it's taken. Otherwise each pause would go over all
+// of the page, however little of it had changed or was alive.
+import ./cell
+import ./layout { Address, Layout }
+import ./memory { Memory }
+
+// A page of up to this many words is quick to count again, and its census isn't worth the memory.
+const small_page_words = 512
+
+// A census is dropped once it has more corrections than one for this many words of its page. That
+// keeps it small, and taking it again costs about what those steps did.
+const words_per_correction = 64
+
+pub data TargetPage { page: u32, targets: u32 }
+
+// A target is counted once, however many of the page's links lead to it.
+pub type Census {
+  layout: Layout,
+  page: Size,
+  pub readonly cells: Size,
+  pub readonly inside: Size = 0,                // The targets on the page itself,
+  pub readonly on_home: List<TargetPage> = [],  // on its server's other pages, in their order,
+  pub readonly on_other_servers: Size = 0,      // and elsewhere.
+
+  links: List<u32> = [],               // Each link's target when the census was taken, in order.
+  corrections: Map<u32, Int> = Map(),  // How many more links each target has had since.
+}
+
+// The page has to be in the cache.
+pub fn Census.of(memory: Memory, page: Size) -> Census {
+  layout = memory.layout
+  start = layout.page_start(page)
+  cells = cell.starts(layout, memory.view(start))
+  var links = List<u32>()
+  for at in cells {
+    cell.push_targets(layout, start + at, memory.view(start + at), edit links)
+  }
+
+  links.sort()
+
+  var census = Census { layout, page, cells: cells.size }
+  for at, target in links {
+    if at == 0 or links[at - 1] != target { census.count_target(target, 1) }
+  }
+
+  census.links = links
+  census
+}
+
+fn Census.count_target(edit self, target: Address, more: Int) {
+  page = u32(@layout.page_of(target))
+  if page == @page {
+    @inside += more
+  } else if @layout.home(target) != @layout.home(@layout.page_start(@page)) {
+    @on_other_servers += more
+  } else {
+    at = @on_home.partition_point(each => each.page < page)
+    if @on_home.get(at)?.page != page { @on_home.insert(at, TargetPage { page, targets: 0 }) }
+    @on_home[at].targets = u32(@on_home[at].targets + more)
+  }
+}
+
+fn Census.count_link(edit self, target: Address, more: Int) {
+  listed =
+    @links.partition_point(each => each <= target) - @links.partition_point(each => each < target)
+  edit correction = @corrections.get_or_insert(u32(target), 0)
+  before = listed + correction
+  correction += more
+  if before == 0 or before + more == 0 { @count_target(target, more) }
+}
+
+// The censuses that are kept. They have to hear of each new cell, changed link and freed page.
+pub type Censuses { by_page: Map<Size, Census> = Map() }
+
+pub fn Censuses.new() -> Censuses { Censuses {} }
+
+pub fn Censuses.get(self, page: Size) -> read Census? { @by_page.get(page) }
+
+// Takes a census of each modified page that should have one kept, and doesn't.
+pub fn Censuses.take_missing(edit self, memory: Memory) {
+  if memory.layout.page_words() <= small_page_words { return }
+  for page in memory.cache.modified_pages() {
+    if not @by_page.has(page) { @by_page[page] = Census.of(memory, page) }
+  }
+}
+
+// The cell has no links yet, and doesn't go on to the next page.
+pub fn Censuses.note_new_cell(edit self, page: Size) {
+  if edit @by_page.get(page) is some(census) { census.cells += 1 }
+}
+
+pub fn Censuses.note_link(edit self, page: Size, was: Address?, now: Address?) {
+  edit census = @by_page.get(page) else return
+  if was is some(target) { census.count_link(target, -1) }
+  if now is some(target) { census.count_link(target, 1) }
+  if census.corrections.size * words_per_correction > census.layout.page_words() { @drop(page) }
+}
+
+pub fn Censuses.drop(edit self, page: Size) { _ = @by_page.swap_remove(page) }
