@@ -6,9 +6,6 @@ import ./cell
 import ./layout { Address, Layout }
 import ./memory { Memory }
 
-// A page of up to this many words is quick to count again, and its census isn't worth the memory.
-const small_page_words = 512
-
 // A census is dropped once it has more corrections than one for this many words of its page. That
 // keeps it small, and taking it again costs about what those steps did.
 const words_per_correction = 64
@@ -80,7 +77,7 @@ pub fn Censuses.get(self, page: Size) -> read Census? { @by_page.get(page) }
 
 // Takes a census of each modified page that should have one kept, and doesn't.
 pub fn Censuses.take_missing(edit self, memory: Memory) {
-  if memory.layout.page_words() <= small_page_words { return }
+  if memory.layout.has_small_pages() { return }
   for page in memory.cache.modified_pages() {
     if not @by_page.has(page) { @by_page[page] = Census.of(memory, page) }
   }

@@ -11,6 +11,9 @@ pub type Memory {
 
   // Each server's words. Its copy of a page is stale while the cache's is modified.
   pub servers: List<List<u64>> = [],
+
+  // How far into each large page anything has been stored. A page that's missing has had nothing.
+  pub readonly extents: List<u32> = [],
 }
 
 // A server's copy of a word. Words that it doesn't have yet will start as zeros.
@@ -33,7 +36,13 @@ pub spec fn Memory.graph(self, roots: [Address]) -> Graph {
   Graph { layout: @layout, words: range_list(0, max_heap_words).map(at => @word(at)), roots }
 }
 
-pub spec fn Memory.is_coherent(self) -> Bool { @cache.layout == @layout }
+// Whether no machine has anything of a page beyond its extent. That's so between pauses.
+pub spec fn Memory.is_coherent(self) -> Bool {
+  @cache.layout == @layout and every address: Address {
+    @layout.within_page(address) < @extent(@layout.page_of(address))
+      or (@word_at_home(address) == 0 and not @cache.has_changed(address))
+  }
+}
 
 pub spec fn Memory.loses_nothing(self, before: Memory) -> Bool {
   if before.is_coherent() {
@@ -72,6 +81,17 @@ pub fn Memory.new(layout: Layout, cache_pages: Capacity) -> Memory {
   Memory { layout, cache: Cache.new(layout, cache_pages) }
 }
 
+// Returns how many of the page's first words may be other than zero.
+pub fn Memory.extent(self, page: Size) -> Size {
+  if @layout.has_small_pages() { @layout.page_words() } else { @extents.get(page) else 0 }
+}
+
+fn Memory.set_extent(edit self, page: Size, extent: Size) {
+  if @layout.has_small_pages() { return }
+  @extents.grow_to(page + 1, 0)
+  @extents[page] = u32(extent)
+}
+
 // Adds a page of zeros to the end of the heap. A server joins when it gets its first page.
 pub fn Memory.add_page(edit self) {
   claim @loses_nothing(old self)
@@ -87,7 +107,8 @@ pub fn Memory.erase(edit self, page: Size) {
   claim @has_erased(old self, [page])
 
   (home, start) = @place_at_home(page)
-  @servers[home][start..start + @layout.page_words()].fill(0)
+  @servers[home][start..start + @extent(page)].fill(0)
+  @set_extent(page, 0)
   @cache.discard(page)
 }
 
@@ -121,7 +142,8 @@ pub fn Memory.store(edit self, address: Address, words: [u64]) {
   }
 
   @bring_in(address)
-  start = @layout.offset_at_home(address)
+  (page, start) = (@layout.page_of(address), @layout.offset_at_home(address))
+  @set_extent(page, max(@extent(page), @layout.within_page(address) + words.size))
   @cache.store(address, words, @servers[@layout.home(address)][start..start + words.size])
 }
 

@@ -118,6 +118,26 @@ test "an erased page is zeros on every machine, and isn't modified" {
   expect memory.load(10) == 0 and memory.cache.changes(2) == []
 }
 
+test "all that was stored on a large page is erased, and nothing of the others" (seed: Int) {
+  var rng = random.new(seed), plain = List.filled(3 * 1024, u64(0))
+  var memory = Memory.new(Layout { servers: 1, page_shift: 10, stripe_shift: 10 }, 2)
+  for _ in 0..3 { memory.add_page() }
+  for _ in 0..50 {
+    page = rng.below(3)
+    if rng.chance(0.2) {
+      memory.erase(page)
+      plain[1024 * page..1024 * (page + 1)].fill(0)
+    } else {
+      address = 1024 * page + rng.below(1023)
+      memory.store(address, [7, 8])
+      plain[address..address + 2].copy_from([7, 8])
+    }
+  }
+
+  for page in memory.cache.modified_pages() { memory.write_back(page) }
+  expect memory.servers[0] == plain
+}
+
 test "an erased page's room in the cache is taken before any page is evicted" {
   var memory = small_memory(4)
   for page in [0, 1, 2, 3] { _ = memory.load(4 * page) }

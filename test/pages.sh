@@ -11,7 +11,8 @@ huge='--page-bytes 2097152'
   printf '%s\n' 'new head 1 0' 'new log 0 67108000' 'new junk 0 8' 'link head 0 log' 'root head'
   yes 'read log' | head -n 3000
 } > log.txt
-measure 5 log.txt $huge --cache-pages 16 || { echo 'reading the log failed, or took 5 s'; exit 1; }
+measure 5 log.txt $huge --cache-pages 16 > cost ||
+  { echo 'reading the log failed, or took 5 s'; exit 1; }
 diff - out <<'END'
 pause 1, at the end
   survivors         2 of 3 objects
