@@ -1,10 +1,13 @@
 // Counts a page's cells and the targets of its links, for the estimates.
 //
-// A large page's census is kept up to date once it's taken. Otherwise each pause would go over all
-// of the page, however little of it had changed or was alive.
+// A census is kept up to date once it's taken. Otherwise each pause would go over all of the page,
+// however little of it had changed or was alive.
 import ./cell
 import ./layout { Address, Layout }
 import ./memory { Memory }
+
+// A census would take too much memory beside a page of fewer words, so none is kept.
+const min_page_words = 128
 
 // A census is dropped once it has more corrections than one for this many words of its page. That
 // keeps it small, and taking it again costs about what those steps did.
@@ -75,9 +78,14 @@ pub fn Censuses.new() -> Censuses { Censuses {} }
 
 pub fn Censuses.get(self, page: Size) -> read Census? { @by_page.get(page) }
 
-// Takes a census of each modified page that should have one kept, and doesn't.
-pub fn Censuses.take_missing(edit self, memory: Memory) {
-  if memory.layout.has_small_pages() { return }
+// Takes a census of each modified page that has none. A small page's is kept only while it stays
+// modified, since there are many such pages, and each is quick to count again.
+pub fn Censuses.update(edit self, memory: Memory) {
+  if memory.layout.page_words() < min_page_words { return }
+  if memory.layout.has_small_pages() {
+    @by_page.retain((page, _) => memory.cache.is_modified(page))
+  }
+
   for page in memory.cache.modified_pages() {
     if not @by_page.has(page) { @by_page[page] = Census.of(memory, page) }
   }

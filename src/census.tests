@@ -6,7 +6,7 @@ fn Census.counts(self) -> (Size, Size, List<TargetPage>, Size) {
   (@cells, @inside, @on_home.filter(each => each.targets > 0), @on_other_servers)
 }
 
-// Pages are twice the small size, and the even ones are on the first of two servers.
+// Pages have 1,024 words, and the even ones are on the first of two servers.
 const two_servers = Layout { servers: 2, page_shift: 10, stripe_shift: 10 }
 
 test "a census counts each target once, by where it is" {
@@ -22,7 +22,8 @@ test "a census that's kept agrees with a new one, whatever is linked, evicted or
   seed: Int,
 ) {
   var rng = random.new(seed), objects = List<(Object, Size)>()
-  var heap = ObjectHeap.new(two_servers, rng.between(1, 6))
+  shape = Layout { ..two_servers, page_shift: rng.between(8, 10) }
+  var heap = ObjectHeap.new(shape, rng.between(1, 6))
   for _ in 0..12 {
     for _ in 0..rng.between(1, 8) {
       links = if rng.chance(0.05) { 1100 } else { rng.between(1, 4) }
@@ -44,13 +45,13 @@ test "a census that's kept agrees with a new one, whatever is linked, evicted or
       page = rng.below(heap.memory.page_count)
       heap.free([page])
       objects.retain(((object, _)) => {
-        not 0 <= page - two_servers.page_of(object.address) < object.page_count(two_servers)
+        not 0 <= page - shape.page_of(object.address) < object.page_count(shape)
       })
     }
   }
 }
 
-test "a census with many corrections is dropped, and a small page has none kept" {
+test "a census with many corrections is dropped" {
   var heap = ObjectHeap.new(two_servers, 8)
   index = heap.allocate(17, 0)
   heap.take_censuses()
@@ -60,9 +61,16 @@ test "a census with many corrections is dropped, and a small page has none kept"
   }
 
   expect heap.censuses.get(0) is none
+}
 
-  heap = ObjectHeap.new(Layout { ..two_servers, page_shift: 9 }, 8)
+test "a tiny page has no census kept, and a small one only while it's modified" {
+  page_shift = each(6, 7, 9, 10)
+  var heap = ObjectHeap.new(Layout { ..two_servers, page_shift }, 8)
   _ = heap.allocate(1, 0)
   heap.take_censuses()
-  expect heap.censuses.get(0) is none
+  expect (heap.censuses.get(0) is not none) == (page_shift > 6)
+
+  heap.memory.write_back(0)
+  heap.take_censuses()
+  expect (heap.censuses.get(0) is not none) == (page_shift > 9)
 }

@@ -207,7 +207,7 @@ pub fn ObjectHeap.take_censuses(edit self) {
   claim identical(self, ObjectHeap { ..old self, censuses: @censuses })
   claim every object: Object { @holds(object) == (old self).holds(object) }
 
-  @censuses.take_missing(@memory)
+  @censuses.update(@memory)
 }
 
 // The new object's slots are empty, and all of its data is written.

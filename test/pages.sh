@@ -30,6 +30,10 @@ END
 "$PROGRAM" historian > mine.txt
 about_as_quick 'mine.txt --cache-pages 1' "$huge"
 
+# Nor are the default pages slow, when the cache is full of dead objects at each of many pauses.
+awk 'BEGIN { for (i = 0; i < 50000; i++) print "new o" i " 1 8\npause" }' > dead.txt
+measure 5 dead.txt > cost || { echo 'pausing among dead objects failed, or took 5 s'; exit 1; }
+
 # A scattered list of 1 GB, half of which fits in the cache.
 awk 'BEGIN {
   n = 1000000
