@@ -48,6 +48,7 @@ pub spec fn has_begun(pause: Pause, before: Memory, memory: Memory, roots: [Addr
     and is_cleaned(pause, memory.cache, before.servers.size)
     and memory.layout == before.layout
     and memory.servers.size == before.servers.size
+    and memory.extents == before.extents
 }
 
 // Whether only the kept pages still have changes, and all the others were on one of these servers.
@@ -87,7 +88,9 @@ pub fn prepare(
   claim result.size == memory.servers.size, are_full(pause, result)
   claim is_cleaned(pause, memory.cache, memory.servers.size)
   claim are_carried_out(decisions, pause, memory.cache)
-  claim memory.layout == old memory.layout, memory.servers == old memory.servers
+  claim memory.layout == old memory.layout,
+    memory.servers == old memory.servers,
+    memory.extents == old memory.extents
 
   layout = memory.layout
   var briefings = List.filled(memory.servers.size, Briefing {})

@@ -136,11 +136,26 @@ pub fn Cache.store(edit self, address: Address, words: [u64], at_home: [u64]) {
           } else {
             (old self).word(each)
           }
+  } by {
+    a_run_stays_whole(old self, address, each)
   }
 
   start = @offset_of(address) else panic("the page is in the cache")
   edit frame = @frames[@layout.page_of(start)]
   for at, word in words {
+    invariant @changed.bytes.size == old @changed.bytes.size, @words.size == old @words.size
+    invariant frame.page == (old @frames)[@layout.page_of(start)].page
+    invariant frame.is_modified or not (old @frames)[@layout.page_of(start)].is_modified
+    invariant every each: Size {
+      was: u64? = if (old @changed).has(each) { (old @words)[each] } else { none }
+      if 0 <= each - start < at and words[each - start] != (was else at_home[each - start]) {
+        @changed.has(each) and @words[each] == words[each - start] and frame.is_modified
+      } else {
+        @changed.has(each) == (old @changed).has(each)
+          and @words.get(each) == (old @words).get(each)
+      }
+    }
+
     offset = start + at
     was_changed = @changed.has(offset)
     had = if was_changed { @words[offset] } else { at_home[at] }
@@ -192,6 +207,20 @@ pub fn Cache.modified_pages(self) -> List<Size> {
     .sorted()
 }
 
+// Whether these are changes of the page, and have all of those among its first `count` words.
+spec fn lists_changes(cache: Cache, page: Size, count: Int, changes: [Change]) -> Bool {
+  (every change in changes {
+    cache.layout.page_of(change.address) == page and cache.word(change.address) == change.word
+  })
+    and every address: Address {
+      if cache.layout.page_of(address) == page
+          and cache.layout.within_page(address) < count
+          and cache.has_changed(address) {
+        any change in changes { change.address == address }
+      }
+    }
+}
+
 // Returns the words that the page's server hasn't seen, in ascending order.
 pub fn Cache.changes(self, page: Size) -> List<Change> {
   claim every change in result {
@@ -206,7 +235,11 @@ pub fn Cache.changes(self, page: Size) -> List<Change> {
 
   var changes = List<Change>(), at: Size = 0
   while @next_changes(page, at) is some((first, words)) {
+    invariant lists_changes(self, page, at, changes)
+
     for distance, word in words {
+      invariant lists_changes(self, page, first + distance, changes)
+
       changes.push(Change { address: @layout.page_start(page) + first + distance, word })
     }
 
@@ -219,6 +252,21 @@ pub fn Cache.changes(self, page: Size) -> List<Change> {
 // Returns the page's first run of changed words that's at `from` or later, and where it starts.
 // Both count from the start of the page.
 pub fn Cache.next_changes(self, page: Size, from: Size) -> (Size, [u64])? {
+  claim if result is some((first, words)) {
+    from <= first and first + words.size <= @layout.page_words()
+  }
+
+  claim every address: Address {
+    at = @layout.within_page(address)
+    if @layout.page_of(address) == page and at >= from {
+      if result is some((first, words)) {
+        at >= first + words.size or @word(address) == words.get(at - first)
+      } else {
+        not @has_changed(address)
+      }
+    }
+  }
+
   start = @start_of(page)
   (first, after) = try @changed.first_run(start + from, start + @layout.page_words())
   (first - start, @words[first..after])

@@ -59,7 +59,13 @@ pub inline fn push_targets(layout: Layout, address: Address, words: View, edit f
     found.push(u32(layout.page_start(layout.page_of(address) + 1)))
   }
 
+  spec before = found
   for at in 1..1 + header.links {
+    invariant every to: u32 {
+      found.has(to)
+        == (before.has(to) or any earlier in 1..at { words.word_or_zero(earlier) == to + 1 })
+    }
+
     link = words.word(at)
     if link != 0 { found.push(u32(link - 1)) }
   }

@@ -39,6 +39,7 @@ spec fn Marking.scene(self, unread: [Envelope]) -> Scene {
 pub spec fn Marking.fits(self, memory: Memory) -> Bool {
   memory.layout == @layout
     and memory.cache.has_same_words(@pause.cache)
+    and @pause.is_kept_in(memory.cache)
     and memory.servers.size == @servers.size
     and every number, server in @servers { server.may_hold(memory.servers[number]) }
 }
@@ -222,6 +223,12 @@ fn Marking.trace_on_main(edit self, memory: Memory) -> List<u32> {
   proved require @fits(memory)
   claim @main_marker.has_traced(old @main_marker, result)
   claim identical(self, Marking { ..old self, main_marker: @main_marker })
+
+  prove every address: Address {
+    if @pause.is_kept(address) and @layout.home(address) < @servers.size {
+      memory.word(address) == @pause.graph.word(address)
+    }
+  }
 
   @main_marker.trace(
     address => {

@@ -87,6 +87,15 @@ pub fn Memory.extent(self, page: Size) -> Size {
 }
 
 fn Memory.set_extent(edit self, page: Size, extent: Size) {
+  claim every other: Size {
+    @extent(other)
+      == if other == page and not @layout.has_small_pages() {
+        extent
+      } else {
+        (old self).extent(other)
+      }
+  }
+
   if @layout.has_small_pages() { return }
   @extents.grow_to(page + 1, 0)
   @extents[page] = u32(extent)
@@ -107,7 +116,12 @@ pub fn Memory.erase(edit self, page: Size) {
   claim @has_erased(old self, [page])
 
   (home, start) = @place_at_home(page)
-  @servers[home][start..start + @extent(page)].fill(0)
+  @servers[home][start..start + @layout.page_words()][..@extent(page)].fill(0)
+  prove every address: Address {
+    is_zeroed = @layout.page_of(address) == page and @layout.within_page(address) < @extent(page)
+    @word_at_home(address) == if is_zeroed { 0 } else { (old self).word_at_home(address) }
+  }
+
   @set_extent(page, 0)
   @cache.discard(page)
 }
@@ -123,9 +137,18 @@ pub fn Memory.load(edit self, address: Address) -> u64 {
 // Returns the main computer's copy of a page that it has, from the address on. That isn't a use of
 // the page, and doesn't delay its eviction.
 pub fn Memory.view(self, address: Address) -> View {
-  claim if @is_coherent() {
-    @layout.within_page(address) + result.size() == @layout.page_words()
-      and every at in 0..result.size() { result.word_or_zero(at) == @word(address + at) }
+  claim if @cache.layout == @layout {
+    address + result.size() <= max_heap_words and every each: Address {
+      if 0 <= each - address < result.size() {
+        result.word_or_zero(each - address) == @word(each)
+          and @layout.page_of(each) == @layout.page_of(address)
+          and @layout.home(each) < @servers.size
+      }
+    }
+  }
+
+  prove every each: Address { @layout.is_run(address, each) } by {
+    layout.a_run_stays_whole(@layout, address, each)
   }
 
   words = @servers[@layout.home(address)]
@@ -144,6 +167,10 @@ pub fn Memory.store(edit self, address: Address, words: [u64]) {
   @bring_in(address)
   (page, start) = (@layout.page_of(address), @layout.offset_at_home(address))
   @set_extent(page, max(@extent(page), @layout.within_page(address) + words.size))
+  prove every each: Address { @layout.is_run(address, each) } by {
+    layout.a_run_stays_whole(@layout, address, each)
+  }
+
   @cache.store(address, words, @servers[@layout.home(address)][start..start + words.size])
 }
 
@@ -163,6 +190,17 @@ pub fn Memory.write_back(edit self, page: Size) {
   (home, start) = @place_at_home(page)
   var at: Size = 0
   while @cache.next_changes(page, at) is some((first, words)) {
+    invariant identical(@cache, old @cache),
+      @layout == old @layout,
+      identical(@extents, old @extents)
+    invariant if @cache.layout == @layout {
+      every address: Address {
+        is_sent = @layout.page_of(address) == page and @layout.within_page(address) < at
+        @word_at_home(address)
+          == if is_sent { (old self).word(address) } else { (old self).word_at_home(address) }
+      }
+    }
+
     at = first + words.size
     @servers[home][start + first..start + at].copy_from(words)
   }

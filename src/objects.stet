@@ -6,7 +6,7 @@ import splitmix
 import ./cache { Capacity }
 import ./cell { Header }
 import ./census { Censuses }
-import ./layout { Address, Layout, max_heap_words, word_bytes }
+import ./layout { Address, Layout, a_run_stays_whole, max_heap_words, word_bytes }
 import ./memory { Memory }
 import ./space { Space }
 import ./spec/graph { Graph, a_link_is_followed }
@@ -314,10 +314,23 @@ pub fn ObjectHeap.write(edit self, object: Object, offset: Size, bytes: Size) {
   end = object.links + (offset + bytes).ceil_div(word_bytes)
   var field = object.links + offset / word_bytes, words = [u64(0); words_at_a_time]
   while field < end {
+    invariant @memory.layout == layout
+    invariant if (old @memory).is_coherent() { @memory.is_coherent() }
+    invariant if (old @memory).is_coherent() and object.is_well_placed(layout) {
+      @has_same_cells(old self)
+    }
+
     address = object.field_address(layout, field)
     count =
       min(min(end - field, layout.page_words() - layout.within_page(address)), words_at_a_time)
     for edit word in words[..count] { word = splitmix.next(edit @data_state) }
+    prove if object.is_well_placed(layout) { layout.within_page(address) != 0 }
+    prove every each: Address {
+      if 0 <= each - address < count { layout.within_page(each) >= layout.within_page(address) }
+    } by {
+      a_run_stays_whole(layout, address, each)
+    }
+
     @memory.store(address, words[..count])
     field += count
   }

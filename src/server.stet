@@ -6,6 +6,7 @@ import ./message { Briefing, Message, flag_at }
 import ./network { Network }
 import ./outbox { Outbox }
 import ./routing { Batch }
+import ./spec/graph
 import ./spec/mail { Worker, has_worked, is_true }
 import ./spec/pause { Pause, a_briefed_server_is_up_to_date, a_server_has_whole_pages }
 import ./view { View }
@@ -183,6 +184,17 @@ fn Server.trace(edit self, words: [u64]) -> List<u32>? {
   stale_pages = try @stale_pages
   (layout, number) = (@layout, @number)
   proof a_briefed_server_is_up_to_date(@pause, number, words)
+  prove every address: Address {
+    if @marker.share.offset_of(address) is some(offset)
+        and layout.rest_of_page(words, offset) returns at_home {
+      @pause.graph.is_seen_in(address, View { at_home })
+    }
+  } by {
+    if @marker.share.offset_of(address) is some(offset) {
+      graph.a_page_is_up_to_date(@marker.share, words, address, offset)
+    }
+  }
+
   @marker.trace(
     address => {
       if layout.home(address) != number { return none }

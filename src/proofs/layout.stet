@@ -63,6 +63,24 @@ pub proof fn a_page_has_its_place_to_itself(layout: Layout, start: Address, othe
   pages_stay_apart(layout, start, other)
 }
 
+// Whether `other`, if it's from the address to the end of its page, is as far from it on its
+// server.
+pub spec fn Layout.is_run(self, address: Address, other: Address) -> Bool {
+  if 0 <= other - address < @page_words() - @within_page(address) {
+    @page_of(other) == @page_of(address)
+      and @within_page(other) == @within_page(address) + (other - address)
+      and @home(other) == @home(address)
+      and @offset_at_home(other) == @offset_at_home(address) + (other - address)
+  }
+}
+
+pub proof fn a_run_stays_whole(layout: Layout, address: Address, other: Address) {
+  claim layout.is_run(address, other)
+
+  a_page_stays_whole(layout, address)
+  a_page_stays_whole(layout, other)
+}
+
 pub proof fn an_offset_is_at_home(layout: Layout, server: Size, offset: Size, address: Address) {
   require server < layout.servers, address == layout.address_at(server, offset)
   claim layout.home(address) == server, layout.offset_at_home(address) == offset

@@ -1,5 +1,5 @@
 // An ordinary trace, as a definition. It knows nothing of machines, caches or messages.
-import ../layout { Address, Layout }
+import ../layout { Address, Layout, max_heap_words }
 import ../view { View }
 
 // The whole heap as one array, and the addresses that a trace starts from.
@@ -114,7 +114,9 @@ pub spec fn Share.is_up_to_date(self, words: [u64]) -> Bool {
 
 // Whether the view has the graph's data from this address on.
 pub spec fn Graph.is_seen_in(self, address: Address, words: View) -> Bool {
-  every at in 0..words.size() { words.word_or_zero(at) == @word(address + at) }
+  address + words.size() <= max_heap_words and every each: Address {
+    if 0 <= each - address < words.size() { words.word_or_zero(each - address) == @word(each) }
+  }
 }
 
 pub proof fn a_page_is_up_to_date(share: Share, words: [u64], address: Address, offset: Size) {

@@ -11,10 +11,21 @@ pub spec fn Pause.is_kept(self, address: Address) -> Bool {
   @kept_pages.has(@graph.layout.page_of(address))
 }
 
-// The cache has each kept page, with the graph's data.
+// The cache has each kept page, and its changes there are the graph's data.
 pub spec fn Pause.is_sound(self) -> Bool {
   @cache.layout == @graph.layout and every address: Address {
-    if @is_kept(address) { @cache.word(address) == @graph.word(address) }
+    if @is_kept(address) {
+      @cache.offset_of(address) is not none
+        and (not @cache.has_changed(address) or @cache.word(address) == @graph.word(address))
+    }
+  }
+}
+
+// Whether a later cache still has the kept pages' changes.
+pub spec fn Pause.is_kept_in(self, cache: Cache) -> Bool {
+  opaque
+  every address: Address {
+    if @is_kept(address) { cache.word(address) == @cache.word(address) }
   }
 }
 
