@@ -143,9 +143,7 @@ pub fn Cache.store(edit self, address: Address, words: [u64], at_home: [u64]) {
   start = @offset_of(address) else panic("the page is in the cache")
   edit frame = @frames[@layout.page_of(start)]
   for at, word in words {
-    invariant @changed.bytes.size == old @changed.bytes.size, @words.size == old @words.size
     invariant frame.page == (old @frames)[@layout.page_of(start)].page
-    invariant frame.is_modified or not (old @frames)[@layout.page_of(start)].is_modified
     invariant every each: Size {
       was: u64? = if (old @changed).has(each) { (old @words)[each] } else { none }
       if 0 <= each - start < at and words[each - start] != (was else at_home[each - start]) {

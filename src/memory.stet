@@ -117,11 +117,6 @@ pub fn Memory.erase(edit self, page: Size) {
 
   (home, start) = @place_at_home(page)
   @servers[home][start..start + @layout.page_words()][..@extent(page)].fill(0)
-  prove every address: Address {
-    is_zeroed = @layout.page_of(address) == page and @layout.within_page(address) < @extent(page)
-    @word_at_home(address) == if is_zeroed { 0 } else { (old self).word_at_home(address) }
-  }
-
   @set_extent(page, 0)
   @cache.discard(page)
 }
@@ -190,9 +185,6 @@ pub fn Memory.write_back(edit self, page: Size) {
   (home, start) = @place_at_home(page)
   var at: Size = 0
   while @cache.next_changes(page, at) is some((first, words)) {
-    invariant identical(@cache, old @cache),
-      @layout == old @layout,
-      identical(@extents, old @extents)
     invariant if @cache.layout == @layout {
       every address: Address {
         is_sent = @layout.page_of(address) == page and @layout.within_page(address) < at

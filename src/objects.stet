@@ -314,7 +314,6 @@ pub fn ObjectHeap.write(edit self, object: Object, offset: Size, bytes: Size) {
   end = object.links + (offset + bytes).ceil_div(word_bytes)
   var field = object.links + offset / word_bytes, words = [u64(0); words_at_a_time]
   while field < end {
-    invariant @memory.layout == layout
     invariant if (old @memory).is_coherent() { @memory.is_coherent() }
     invariant if (old @memory).is_coherent() and object.is_well_placed(layout) {
       @has_same_cells(old self)
@@ -324,7 +323,6 @@ pub fn ObjectHeap.write(edit self, object: Object, offset: Size, bytes: Size) {
     count =
       min(min(end - field, layout.page_words() - layout.within_page(address)), words_at_a_time)
     for edit word in words[..count] { word = splitmix.next(edit @data_state) }
-    prove if object.is_well_placed(layout) { layout.within_page(address) != 0 }
     prove every each: Address {
       if 0 <= each - address < count { layout.within_page(each) >= layout.within_page(address) }
     } by {

@@ -157,7 +157,6 @@ pub fn Replay.pause(edit self) -> Outcome {
     each_part_is_reached((old self).heap, newest, object, address)
   }
 
-  prove every _, object in @objects { @heap.holds(object) }
   sweep: Sweep? = if @sweeps { @sweep(marked) } else { none }
   Outcome {
     pause_number: @pauses,

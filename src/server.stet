@@ -183,6 +183,8 @@ fn Server.trace(edit self, words: [u64]) -> List<u32>? {
 
   stale_pages = try @stale_pages
   (layout, number) = (@layout, @number)
+
+  // The briefing brought each page that isn't stale up to date, so a view of one is too.
   proof a_briefed_server_is_up_to_date(@pause, number, words)
   prove every address: Address {
     if @marker.share.offset_of(address) is some(offset)

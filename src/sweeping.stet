@@ -26,8 +26,6 @@ pub fn judge(marked: Marking, memory: Memory, in_use: [Size]) -> Verdict {
   marked_frames = marked.main_marker.marked_pages()
   var answers = List<List<Bool>>(), bytes_sent = 0
   for number, server in marked.servers {
-    invariant answers.size == number
-
     // Each answer covers the server's stale pages too, so the answers alone say what to free.
     invariant every done, answer in answers { is_right_answer(marked, layout, done, answer) }
 

@@ -89,6 +89,8 @@ pub proof fn the_main_computer_has_whole_pages(pause: Pause) {
     }
   } by {
     cache.a_page_stays_whole(pause.cache, a, b)
+
+    // No two pages have the same frame.
     cache.no_two_words_share_an_offset(pause.cache, a, b)
   }
 }
