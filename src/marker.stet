@@ -4,6 +4,7 @@ part proofs/marker
 import bitset { BitSet }
 import ./cell
 import ./layout { Address, Layout }
+import ./marks { Marks }
 import ./network { Machine }
 import ./spec/graph { Graph, Share }
 import ./spec/mail { has_link }
@@ -12,7 +13,7 @@ import ./view { View }
 pub type Marker {
   layout: Layout,
   pub readonly share: ProofOnly<Share>,
-  pub readonly marks: BitSet = BitSet.new(),  // The offsets of the cells that were reached.
+  pub readonly marks: Marks = Marks.new(),  // The offsets of the cells that were reached.
   to_visit: List<u32> = [],
 
   // The addresses that were passed on, as a bit for each, in blocks of 64. A plain bitmap would
@@ -67,7 +68,7 @@ pub spec fn Marker.has_traced(self, was: Marker, leaving: [u32]) -> Bool {
   }
 }
 
-spec fn is_marked(share: Share, marks: BitSet, address: Address) -> Bool {
+spec fn is_marked(share: Share, marks: Marks, address: Address) -> Bool {
   share.offset_of(address) is some(offset) and marks.has(offset)
 }
 
@@ -78,7 +79,7 @@ spec fn has_bit_for(blocks: Map<u32, u64>, address: Address) -> Bool {
 
 spec fn is_seen(
   share: Share,
-  marks: BitSet,
+  marks: Marks,
   to_visit: [u32],
   passed_on: Map<u32, u64>,
   address: Address,
@@ -88,12 +89,7 @@ spec fn is_seen(
 
 // A marker sees only what the roots reach, passes on only what it mustn't scan, and has seen all
 // the links of each cell that it has marked.
-spec fn is_on_track(
-  share: Share,
-  marks: BitSet,
-  to_visit: [u32],
-  passed_on: Map<u32, u64>,
-) -> Bool {
+spec fn is_on_track(share: Share, marks: Marks, to_visit: [u32], passed_on: Map<u32, u64>) -> Bool {
   opaque
   (every address: Address {
     if is_seen(share, marks, to_visit, passed_on, address) { share.graph.reaches(address) }

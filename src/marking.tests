@@ -121,8 +121,8 @@ test "the survivors are those of an ordinary trace, pause after pause" (seed: In
     }
 
     // No machine marked anything else, such as a cell on a stale page.
-    marks =
-      marking.main_marker.marks.count() + marking.servers.sum(each => each.marker.marks.count())
+    marks = marking.main_marker.marks.list().size
+      + marking.servers.sum(each => each.marker.marks.list().size)
     expect marks == expected.sum(index => world.objects[index].page_count(shape))
     expect world.heap.memory.cache.modified_pages() == marking.kept_pages.list()
 

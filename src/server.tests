@@ -49,7 +49,7 @@ fn Rig.in_transit(self) -> List<(Machine, Int, List<u32>)> {
 
 test "links that overtake the briefing wait for it, and a link to a stale page is passed on" {
   var rig = Rig.new(50)
-  expect rig.deliver(Message { links: [0, 4] }) == [] and rig.server.marker.marks.is_empty()
+  expect rig.deliver(Message { links: [0, 4] }) == [] and rig.server.marker.marks.list().is_empty()
   expect rig.deliver(Message { briefing: Briefing { stale_pages: [1] } })
     == [(:main_computer, 1, [4]), (:server(1), 49, [0]), (:server(2), 50, [0])]
   expect rig.server.marker.marks.list() == [0]

@@ -34,6 +34,13 @@ about_as_quick 'mine.txt --cache-pages 1' "$huge"
 awk 'BEGIN { for (i = 0; i < 50000; i++) print "new o" i " 1 8\npause" }' > dead.txt
 measure 5 dead.txt > cost || { echo 'pausing among dead objects failed, or took 5 s'; exit 1; }
 
+# The one survivor is at the far end of a cache of 500 MB, at each of many pauses.
+{
+  printf '%s\n' 'new dead 0 500000000' 'new last 0 8' 'root last'
+  yes pause | head -n 20000
+} > far.txt
+about_as_quick far.txt "$huge"
+
 # A scattered list of 1 GB, half of which fits in the cache.
 awk 'BEGIN {
   n = 1000000

@@ -1,7 +1,7 @@
 // Why a machine can tell from its marks which of the heap's pages have anything alive on them.
 part of marker
 
-spec fn has_mark_on(layout: Layout, marks: BitSet, page: Size) -> Bool {
+spec fn has_mark_on(layout: Layout, marks: Marks, page: Size) -> Bool {
   opaque
   any offset: Size { layout.page_of(offset) == page and marks.has(offset) }
 }
