@@ -142,6 +142,19 @@ pub fn Cache.store(edit self, address: Address, words: [u64], at_home: [u64]) {
 
   start = @offset_of(address) else panic("the page is in the cache")
   edit frame = @frames[@layout.page_of(start)]
+
+  // A new object's words all differ, and follow the page's other changes. This is only for speed.
+  within = @layout.within_page(address)
+  if within >= frame.changes_end and are_all_new(words, at_home) {
+    gaps = added_gap_bits(@layout, @changed, frame, start) + (words.size - 1) * wire.gap_bits(0)
+    frame.change_bits = u32(frame.change_bits + gaps + words.sum(word => wire.word_bits(word)))
+    frame.changes_end = u32(within + words.size)
+    frame.is_modified = true
+    @words[start..start + words.size].copy_from(words)
+    @changed.set(start, start + words.size)
+    return
+  }
+
   for at, word in words {
     invariant frame.page == (old @frames)[@layout.page_of(start)].page
     invariant every each: Size {
@@ -168,8 +181,18 @@ pub fn Cache.store(edit self, address: Address, words: [u64], at_home: [u64]) {
     frame.changes_end = max(frame.changes_end, u32(@layout.within_page(offset) + 1))
     frame.is_modified = true
     @words[offset] = word
-    @changed.set(offset)
+    @changed.set(offset, offset + 1)
   }
+}
+
+fn are_all_new(words: [u64], at_home: [u64]) -> Bool {
+  require words.size == at_home.size
+
+  for at, word in words {
+    if word == at_home[at] { return false }
+  }
+
+  not words.is_empty()
 }
 
 // Returns what a change at the offset adds to the code for the positions of its frame's changes.

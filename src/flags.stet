@@ -24,12 +24,13 @@ pub fn Flags.grow_by(edit self, count: Size) {
   @blocks.grow_to(@bytes.size.ceil_div(block_size), 0)
 }
 
-pub fn Flags.set(edit self, at: Size) {
+pub inline fn Flags.set(edit self, start: Size, end: Size) {
+  require start < end
   claim @bytes.size == old @bytes.size
-  claim every each: Size { @has(each) == (each == at or (old self).has(each)) }
+  claim every at: Size { @has(at) == (start <= at < end or (old self).has(at)) }
 
-  @bytes[at] = 1
-  @blocks[at / block_size] = 1
+  @bytes[start..end].fill(1)
+  @blocks[start / block_size..end.ceil_div(block_size)].fill(1)
 }
 
 // Returns the first flag that's set in `start..end`.

@@ -14,8 +14,9 @@ test "a search finds what a look at every flag does" (seed: Int) {
     plain.grow_by(added, false)
     for _ in 0..rng.below(3) {
       at = any_position(edit rng, plain.size - 1)
-      flags.set(at)
-      plain[at] = true
+      after = min(at + rng.between(1, 3), plain.size)
+      flags.set(at, after)
+      plain[at..after].fill(true)
     }
 
     (a, b) = (any_position(edit rng, plain.size), any_position(edit rng, plain.size))
