@@ -354,7 +354,7 @@ fn Marking.work_on_servers(edit self, memory: Memory) {
         or server.marker.is_idle()
     }
 
-    if @network.purses[number] == 0 { continue }
+    if @network.purses[number] == 0 { panic("a server with a turn holds credit") }
     spec was = @scene([])
     @servers[number].work(memory.servers[number], edit @network)
     proof scene.a_turn_stays_on_track(was, @scene([]), :server(number))

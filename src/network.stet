@@ -55,7 +55,7 @@ pub type Network {
   pub readonly round: Int = 0,
   pub readonly traffic: Traffic = Traffic {},
   pub readonly in_transit: List<Envelope> = [],
-  arrivals: Heap<Arrival> = Heap(),  // There's one for each message in transit.
+  arrivals: Heap<Arrival> = Heap(),  // Each message in transit has one that's right.
   pub readonly purses: List<Size>,
   owed: Int = 0,  // This is all that the main computer can see.
 }
