@@ -77,8 +77,6 @@ pages far more links cross between servers.
 **One survivor keeps a whole page.** Objects never move, and a dead object's space is reused only
 once its whole page is freed. Above, 25 MB of survivors keep 30 MB of pages.
 
-A year of the historian took 38 seconds and 73 MB with `--sweep`. Ninety days take 1.1 GB without.
-
 ## What it sends
 In the report, `overhead` is the credit, and a 64-byte header for each packet of up to 4,096 bytes.
 It dominates when links cross one at a time, as in a scattered list, and marking can then cost more
@@ -106,10 +104,7 @@ one, and nothing bounds the loss. With one server:
   bytes, which is 4.4 times what fetching everything would. Sending the pages back takes 177,762.
 - 20,000 chained rows that an index also links to send 7,708 bytes. Sending back takes 1,653.
 
-The simulator holds the whole heap in memory. A historian with 100,000 tags (25 million steps and a
-1.9 GB heap) took 14 seconds and 2.8 GB, and marking sent under 0.5% of what fetching would.
-It also copies a whole page on every cache miss, so a tiny cache of huge pages is slow. With 2 MiB
-pages, the default historian took about a second with `--cache-pages 4`, and 105 seconds with 1.
+On a historian with 100,000 tags, marking sent under 0.5% of what fetching would.
 
 ## Fuller batches
 With many servers, most of the traffic is packet headers. `--min-batch N` has each server hold back
@@ -137,6 +132,30 @@ of 32 sent 7% more. With `--servers 65535 --stripe-pages 1`, the historian's thi
 other settings may lose more. Where links cross one at a time, as in a scattered list, a minimum
 saves nothing, and each link waits in full.
 
+## Time and memory
+A run's time goes by its steps, its messages and what's alive at each pause. Long delays and large
+pages add little. Rounds in which nothing happens are counted without being run, a cache miss copies
+nothing, and a pause keeps running totals for its estimates. Tiny pages do take longer, since a
+large object then has many cells and links. These were measured by hand, and vary from run to run:
+
+| Workload | Options | Seconds | Memory |
+|-|-|-:|-:|
+| The historian | `--cache-pages 1` | 0.3 | 58 MB |
+| | and `--page-bytes 2097152` | 0.3 | 60 MB |
+| Ninety days of it | | 6 | 1.1 GB |
+| | `--page-bytes 2097152` | 8 | 1.7 GB |
+| | `--servers 65535 --stripe-pages 1` | 10 | 1.3 GB |
+| | and `--max-delay 255`, for 28% more messages | 17 | 1.3 GB |
+| A year of it | `--sweep` | 40 | 73 MB |
+| 100,000 tags, in 25 million steps | | 15 | 2.6 GB |
+| A scattered list of 1 GB | | 3 | 1.1 GB |
+| | `--page-bytes 2097152` | 4 | 1.7 GB |
+| A scattered list of two million | `--min-batch 8` | 4 | 235 MB |
+| | and `--max-delay 255`, for 3.8 billion rounds | 4 | 235 MB |
+
+The simulator holds the whole heap in memory, and room for the cache's pages. For each page above
+4,096 bytes that has been modified at a pause, it also keeps 4 to 12 bytes for each link.
+
 ## What's proved
 The proofs cover every layout, cache size, delay, minimum batch and loan of credit. They say what's
 true when a step finishes, and not that it finishes or that it never panics. They don't cover
@@ -162,7 +181,7 @@ reading the workload, counting the bytes or printing the report.
   repeats none (`Outbox.add` and `Outbox.take_all`). That the link then goes into just one message
   is only tested.
 - **Paging never loses a write** (`Memory.load` and `Memory.store`). A load gives the newest value,
-  and a store changes just its own word, whatever is evicted. A pause changes no root, and no word
+  and a store changes just its own words, whatever is evicted. A pause changes no root, and no word
   outside the pages that it frees.
 - **No object that's still there has any part on a free page, or overlaps another** (`Replay`).
   That's so after every step, and covers all of its headers, slots and data.
@@ -190,6 +209,10 @@ reading the workload, counting the bytes or printing the report.
 - With `--sweep`, the survivors and their data are the same as without, and a new object on a reused
   page has only empty slots. Each object's place, and the report's pages, bytes alive and bytes sent
   in sweeping, are those of a slow model. That's tried on random workloads and layouts.
+- Leaving out idle rounds and turns changes no message or delay. That's tried on random heaps,
+  against a model that runs them all. The estimates' totals are tried against counting afresh.
+- For each message, long delays and large pages take at most three times as long, and half a second.
+  That's tried on 48 drawn workloads, and on a few large ones.
 - The ninetieth day above, and that placing is quick among 500,000 gaps that are too short. Time and
   memory for a year, and the traffic of the other days, were measured by hand.
 - The estimates, against the bytes that a page really adds to a pause, without the overhead.
@@ -200,8 +223,9 @@ reading the workload, counting the bytes or printing the report.
     at most 20 bytes on any page.
 - On a historian with 500 tags, on one server and on four, choosing for each page sends less than
   either method would alone. On the list and the rows above, it sends far more than sending back.
-- The tables above, the cost of fetching everything, reading a workload and the options, and the
-  report's wording.
+- The tables of traffic above, the cost of fetching everything, reading a workload and the options,
+  and the report's wording.
 
 Indexes and arithmetic that aren't proved safe are checked at run time. So is that a message can be
-decoded, that its links are ascending, and that a page is clean before it's evicted.
+decoded, that its links are ascending, that a server holds credit when it has a turn, and that a
+page is clean before it's evicted.
