@@ -16,7 +16,8 @@ measure() (
 # half a second, and more only in proportion to any further messages. Its reports are left in `out`.
 about_as_quick() {
   plain=$(measure 60 $1)
-  varied=$(measure 10 $1 $2) || { echo "run $1: failed, or took 10 s, with $2"; exit 1; }
+  limit=$(echo $plain | awk '{ print 10 + int(4 * $1) }')  # This only saves waiting for a failure.
+  varied=$(measure $limit $1 $2) || { echo "run $1: failed, or took $limit s, with $2"; exit 1; }
   echo $plain $varied | awk -v what="run $1: $2" '
     $3 > 3 * $1 * ($4 > $2 ? $4 / $2 : 1) + 0.5 {
       print what " takes it from " $1 " to " $3 " s"
