@@ -1,7 +1,8 @@
 # Notes
 
 ## Rules that must always hold
-1. The survivors are exactly the objects that an ordinary trace of the newest data would reach.
+1. At every pause, with `--sweep` or without, the survivors are exactly the objects that an ordinary
+   trace of the newest data would reach.
 2. A server never scans its copy of a page while the main computer has a newer one.
 3. Each modified page is handled by the method with the lower estimated traffic.
 4. Marking ends only when no batch is in transit or held back, and it does end.
@@ -10,12 +11,11 @@
 6. Paging never loses a write.
 7. A sweep frees no page that holds any part of a survivor, and frees every other page in use.
 8. A new object never overlaps one that hasn't been collected.
-9. Nothing of a freed page's old contents comes back, from any machine.
-10. At every pause, the survivors are the same with `--sweep` as without.
-11. For the same steps and messages, a run takes about as long whatever the delays or the size of a
+9. A freed page is like one never used, so nothing of its old contents comes back. It's zeros on
+   every machine, isn't modified, and leaves the cache, where its room is taken before any page is
+   evicted.
+10. For the same steps and messages, a run takes about as long whatever the delays or the size of a
     page.
-12. Making the simulator quicker changes no report: the same pages are cached and evicted, and a
-    seed gives each message the same delay.
 
 ## Other rules that a user would notice
 - A workload whose last step isn't `pause` is also paused at its end.
@@ -41,11 +41,9 @@
 - With `--min-batch N`, a server holds back its batch for each machine, the main computer included,
   until the round in which it has N different links, or until that wait is over. It then goes whole,
   as one message, even if it never filled. The main computer holds nothing back.
-- A server that sends some batches and holds others back keeps one batch's share of its credit.
-- A server with too little credit for its batches, and for that share, sends all of its links to the
+- A server that sends some batches and holds others back keeps one batch's share of its credit. If
+  it has too little credit for its batches and for any such share, it sends all of its links to the
   main computer to pass on, including any that it held back.
-- A freed page is like one never used: it's zeros on every machine, and isn't modified. It leaves
-  the cache, and its room there is taken before any page is evicted.
 - In a sweep, the main computer sends each server a byte, and then a bit for each of its pages that
   was traced here. The answer has a bit for each of the server's pages up to the heap's end. Each
   message is rounded up to whole bytes, has the usual packet headers, and carries no credit.
