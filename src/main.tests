@@ -7,11 +7,23 @@ fn with_tool(scene: fn()) {
   scenarios.run(main, autostart: false, files: [("pump.txt", pump.utf8_lossy())], scene)
 }
 
+// Returns what a command prints. It has to succeed, and complain of nothing.
+fn output_of(arguments: Str, input: Str = "") -> Text {
+  run = run_command(arguments, input: input)
+  expect run.exit_code == 0 and run.stderr == ""
+  run.stdout
+}
+
+// Returns the reports on a workload whose steps are separated by semicolons.
+fn reports_on(options: Str, steps: [Str]) -> Text { output_of("run {options}", as_lines(steps)) }
+
+fn as_lines(steps: [Str]) -> Text { steps.join("\n").replace("; ", "\n") }
+
 test "the example's last pause, in full" with scenarios {
   with_tool(() => {
-    run = run_command("run pump.txt --cache-pages 4 --pages --survivors")
-    expect run.exit_code == 0 and run.stderr == "" and run.stdout.count("pause ") == 2
-    expect run.stdout.ends_with("""
+    output = output_of("run pump.txt --cache-pages 4 --pages --survivors")
+    expect output.count("pause ") == 2
+    expect output.ends_with("""
       pause 2, at line 14
         survivors         3 of 4 objects
         modified pages    2 traced here, 1 sent back
@@ -143,21 +155,15 @@ test "a name can't send control characters to the terminal" with scenarios {
 // Two servers, which take pages of eight words in turn.
 const tiny = "--servers 2 --page-bytes 64 --stripe-pages 1"
 
-// The steps are separated by semicolons.
-fn run_steps(options: Str, steps: [Str]) -> CommandResult {
-  run_command("run {options}", input: steps.join("\n").replace("; ", "\n"))
-}
-
 test "a sweep frees an expired day's pages, and a later day takes them" with scenarios {
   with_tool(() => {
-    run = run_steps("--sweep --survivors", [
+    output = reports_on("--sweep --survivors", [
       "new pump 1 0; root pump; new monday 1 700000; new tuesday 1 700000",
       "link tuesday 0 monday; link pump 0 tuesday; pause",
       "unlink tuesday 0; pause",
       "new wednesday 1 300000; link wednesday 0 tuesday; link pump 0 wednesday",
     ])
-    expect run.exit_code == 0 and run.stderr == ""
-    expect run.stdout == """
+    expect output == """
       pause 1, at line 7
         survivors         3 of 3 objects
         modified pages    256 traced here, 0 sent back
@@ -207,16 +213,18 @@ test "a sweep frees an expired day's pages, and a later day takes them" with sce
   })
 }
 
+// On tiny pages, the first pause leaves gaps of one page, two pages and one at the heap's end.
+const gaps_to_fill: [Str] = [
+  "new a 0 56; new b 0 56; new c 0 56; new d 0 112; new e 0 56; new f 0 56; root a; root c",
+  "root e; pause",
+  "new two 0 112; new three 0 120; new tail 0 8; new one 0 56; root two; root three",
+  "root tail; root one; pause",
+]
+
 test "an object takes the lowest run of free pages that's long enough" with scenarios {
   with_tool(() => {
-    run = run_steps("--sweep --survivors {tiny}", [
-      "new a 0 56; new b 0 56; new c 0 56; new d 0 112; new e 0 56; new f 0 56; root a; root c",
-      "root e; pause",
-      "new two 0 112; new three 0 120; new tail 0 8; new one 0 56; root two; root three",
-      "root tail; root one; pause",
-    ])
-    expect run.exit_code == 0 and run.stderr == ""
-    expect run.stdout == """
+    output = reports_on("--sweep --survivors {tiny}", gaps_to_fill)
+    expect output == """
       pause 1, at line 10
         survivors         3 of 6 objects
         modified pages    7 traced here, 0 sent back
@@ -259,14 +267,8 @@ test "an object takes the lowest run of free pages that's long enough" with scen
 test "without --sweep, no page is reused, and the report says nothing of pages freed"
     with scenarios {
   with_tool(() => {
-    run = run_steps("--survivors {tiny}", [
-      "new a 0 56; new b 0 56; new c 0 56; new d 0 112; new e 0 56; new f 0 56; root a; root c",
-      "root e; pause",
-      "new two 0 112; new three 0 120; new tail 0 8; new one 0 56; root two; root three",
-      "root tail; root one; pause",
-    ])
-    expect run.exit_code == 0 and run.stderr == ""
-    expect run.stdout == """
+    output = reports_on("--survivors {tiny}", gaps_to_fill)
+    expect output == """
       pause 1, at line 10
         survivors         3 of 6 objects
         modified pages    7 traced here, 0 sent back
@@ -304,14 +306,13 @@ test "without --sweep, no page is reused, and the report says nothing of pages f
 
 test "one survivor keeps a whole page, and a new object follows a dead one there" with scenarios {
   with_tool(() => {
-    run = run_steps("--sweep --survivors --pages {tiny}", [
+    output = reports_on("--sweep --survivors --pages {tiny}", [
       "new keep 0 8; new dead 0 8; root keep; pause",
       "new fits 0 16; new over 0 8; root fits; pause",
       "new whole 0 56; root whole; unroot keep; unroot fits; pause",
       "new low 0 0; root low; pause",
     ])
-    expect run.exit_code == 0 and run.stderr == ""
-    expect run.stdout == """
+    expect output == """
       pause 1, at line 4
         survivors         1 of 2 objects
         modified pages    1 traced here, 0 sent back
@@ -384,14 +385,13 @@ test "one survivor keeps a whole page, and a new object follows a dead one there
 
 test "the links on a freed page don't come back from its server" with scenarios {
   with_tool(() => {
-    run = run_steps("--sweep --survivors --pages --cache-pages 1 {tiny}", [
+    output = reports_on("--sweep --survivors --pages --cache-pages 1 {tiny}", [
       "new old 6 8; new bait 0 56; root old; link old 0 bait; link old 5 bait; read bait",
       "root bait; pause",
       "write old 0 8; unroot old; pause",
       "new fresh 7 0; root fresh; unroot bait; pause",
     ])
-    expect run.exit_code == 0 and run.stderr == ""
-    expect run.stdout == """
+    expect output == """
       pause 1, at line 8
         survivors         2 of 2 objects
         modified pages    0 traced here, 0 sent back
@@ -445,13 +445,12 @@ test "the links on a freed page don't come back from its server" with scenarios 
 test "a link that was replaced on the main computer doesn't keep its old target's page"
     with scenarios {
   with_tool(() => {
-    run = run_steps("--sweep --survivors --cache-pages 1 {tiny}", [
+    output = reports_on("--sweep --survivors --cache-pages 1 {tiny}", [
       "new tag 1 48; new first 0 56; new second 0 56; link tag 0 first; root tag; read second",
       "link tag 0 second; write tag 0 48; pause",
       "new third 0 56; link tag 0 third; pause",
     ])
-    expect run.exit_code == 0 and run.stderr == ""
-    expect run.stdout == """
+    expect output == """
       pause 1, at line 9
         survivors         2 of 3 objects
         modified pages    1 traced here, 0 sent back
@@ -487,9 +486,8 @@ test "a link that was replaced on the main computer doesn't keep its old target'
 
 test "an empty heap is swept with no messages" with scenarios {
   with_tool(() => {
-    run = run_steps("--sweep", [])
-    expect run.exit_code == 0 and run.stderr == ""
-    expect run.stdout == """
+    output = reports_on("--sweep", [])
+    expect output == """
       pause 1, at the end
         survivors         0 of 0 objects
         modified pages    0 traced here, 0 sent back
@@ -510,12 +508,8 @@ test "an empty heap is swept with no messages" with scenarios {
 test "a server whose pages are all free still takes part, and a freed object can't be used"
     with scenarios {
   with_tool(() => {
-    run = run_steps("--sweep --survivors {tiny}", [
-      "new a 0 200; pause",
-      "pause",
-      "new b 0 8; root b; pause",
-      "read a",
-    ])
+    steps = as_lines(["new a 0 200; pause", "pause", "new b 0 8; root b; pause", "read a"])
+    run = run_command("run --sweep --survivors {tiny}", input: steps)
     expect run.exit_code == 1
     expect run.stderr == "marker: line 7: 'a' was never made, or didn't survive a pause\n"
     expect run.stdout == """
@@ -564,15 +558,18 @@ test "a server whose pages are all free still takes part, and a freed object can
 // Three servers, which take pages of eight words in turn.
 const three = "--servers 3 --page-bytes 64 --stripe-pages 1 --cache-pages 1"
 
+// On three servers, the first finds its link to x at once, and one to y, which has the same home,
+// only after it hears from b's server.
+const late_link = """
+  new a 1 48; new x 0 56; new b 2 40; new c 1 48; new y 0 56; new junk 0 56; new d 0 56
+  link a 0 x; link b 0 c; link b 1 d; link c 0 y; root a; root b; read junk
+  """
+
 test "a batch that's held back takes the links that are found later, and saves a message"
     with scenarios {
   with_tool(() => {
-    run = run_steps("{three} --min-batch 2 --survivors", [
-      "new a 1 48; new x 0 56; new b 2 40; new c 1 48; new y 0 56; new junk 0 56; new d 0 56",
-      "link a 0 x; link b 0 c; link b 1 d; link c 0 y; root a; root b; read junk",
-    ])
-    expect run.exit_code == 0 and run.stderr == ""
-    expect run.stdout == """
+    output = reports_on("{three} --min-batch 2 --survivors", [late_link])
+    expect output == """
       pause 1, at the end
         survivors         6 of 7 objects
         modified pages    0 traced here, 0 sent back
@@ -596,12 +593,8 @@ test "a batch that's held back takes the links that are found later, and saves a
 
 test "with a --min-batch of 1, each batch leaves at once" with scenarios {
   with_tool(() => {
-    run = run_steps("{three} --min-batch 1", [
-      "new a 1 48; new x 0 56; new b 2 40; new c 1 48; new y 0 56; new junk 0 56; new d 0 56",
-      "link a 0 x; link b 0 c; link b 1 d; link c 0 y; root a; root b; read junk",
-    ])
-    expect run.exit_code == 0 and run.stderr == ""
-    expect run.stdout == """
+    output = reports_on("{three} --min-batch 1", [late_link])
+    expect output == """
       pause 1, at the end
         survivors         6 of 7 objects
         modified pages    0 traced here, 0 sent back
@@ -619,14 +612,13 @@ test "with a --min-batch of 1, each batch leaves at once" with scenarios {
 
 test "a link that's found twice counts once toward a full batch" with scenarios {
   with_tool(() => {
-    run = run_steps("{three} --min-batch 3", [
+    output = reports_on("{three} --min-batch 3", [
       "new a 3 32; new x 0 56; new b 3 32; new c 3 32; new y 0 56; new junk 0 56; new d 0 56",
       "new z 0 56; new spare 0 56; new e 0 56; new w 0 56; link a 0 x; link a 1 x; link a 2 y",
       "link b 0 c; link b 1 d; link b 2 e; link c 0 x; link c 1 z; link c 2 w; root a; root b",
       "read junk",
     ])
-    expect run.exit_code == 0 and run.stderr == ""
-    expect run.stdout == """
+    expect output == """
       pause 1, at the end
         survivors         9 of 11 objects
         modified pages    0 traced here, 0 sent back
@@ -644,13 +636,12 @@ test "a link that's found twice counts once toward a full batch" with scenarios 
 
 test "each receiver's batch is counted separately" with scenarios {
   with_tool(() => {
-    run = run_steps("{three} --min-batch 2", [
+    output = reports_on("{three} --min-batch 2", [
       "new a 2 40; new x 0 56; new p 0 56; new c 2 40; new y 0 56; new q 0 56; new d 0 56",
       "new junk 0 56; new b 2 40; link a 0 x; link a 1 p; link b 0 c; link b 1 d; link c 0 y",
       "link c 1 q; root a; root b; read junk",
     ])
-    expect run.exit_code == 0 and run.stderr == ""
-    expect run.stdout == """
+    expect output == """
       pause 1, at the end
         survivors         8 of 9 objects
         modified pages    0 traced here, 0 sent back
@@ -669,14 +660,13 @@ test "each receiver's batch is counted separately" with scenarios {
 test "a server holds back its batch for the main computer, which holds nothing back"
     with scenarios {
   with_tool(() => {
-    run = run_steps("{three} --min-batch 2 --pages", [
+    output = reports_on("{three} --min-batch 2 --pages", [
       "new a 1 48; new x 0 56; new b 2 40; new m 1 16; new n 0 24; new junk 0 56",
       "new spare 0 56; new c 1 48; new spare2 0 56; new spare3 0 56; new d 0 56; link a 0 m",
       "link b 0 c; link b 1 d; link c 0 n; link m 0 x; root a; root b; write m 0 16",
       "write n 0 24",
     ])
-    expect run.exit_code == 0 and run.stderr == ""
-    expect run.stdout == """
+    expect output == """
       pause 1, at the end
         survivors         7 of 11 objects
         modified pages    1 traced here, 0 sent back
@@ -696,13 +686,9 @@ test "a server holds back its batch for the main computer, which holds nothing b
 
 test "--min-batch leaves the sweep's messages as they are" with scenarios {
   with_tool(() => {
-    run = run_steps("{three} --min-batch 2 --sweep", [
-      "new a 1 48; new x 0 56; new b 2 40; new c 1 48; new y 0 56; new junk 0 56; new d 0 56",
-      "link a 0 x; link b 0 c; link b 1 d; link c 0 y; root a; root b; read junk; pause",
-      "unroot a; unroot b; pause",
-    ])
-    expect run.exit_code == 0 and run.stderr == ""
-    expect run.stdout == """
+    output =
+      reports_on("{three} --min-batch 2 --sweep", [late_link, "pause; unroot a; unroot b; pause"])
+    expect output == """
       pause 1, at line 15
         survivors         6 of 7 objects
         modified pages    0 traced here, 0 sent back
@@ -735,12 +721,11 @@ test "--min-batch leaves the sweep's messages as they are" with scenarios {
 test "a server with no links to send waits and repays its credit, whatever --min-batch is"
     with scenarios {
   with_tool(() => {
-    run = run_steps(
+    output = reports_on(
       "--servers 1 --page-bytes 64 --stripe-pages 1 --cache-pages 1 --min-batch 1000000",
       ["new a 1 48; new b 0 56; new junk 0 56; link a 0 b; root a; read junk"],
     )
-    expect run.exit_code == 0 and run.stderr == ""
-    expect run.stdout == """
+    expect output == """
       pause 1, at the end
         survivors         2 of 3 objects
         modified pages    0 traced here, 0 sent back
@@ -766,32 +751,17 @@ test "--min-batch is in the help, and has to be a whole number that's at least 1
   })
 }
 
-// Each of the two links between servers waits for eight rounds, and so does the last credit.
-// There are also three briefings, and two servers repay that credit before their link comes.
-test "a batch that never fills still leaves, so what it leads to survives" with scenarios {
-  min_batch = each(2, Int.max_value())
-  with_tool(() => {
-    output = run_steps("{three} --min-batch {min_batch} --survivors", [
-      "new a 1 48; new b 1 48; new c 0 56; new junk 0 56; link a 0 b; link b 0 c; root a",
-      "read junk",
-    ]).stdout
-    expect output.contains("marking           3 links in 8 messages, over 28 rounds\n")
-    expect output.ends_with("\n  survivor a\n  survivor b\n  survivor c\n")
-  })
-}
-
 test "huge pages keep their changes through a cache of one page, and are swept" with scenarios {
   set_time_limit(120s)
   options = "--servers 2 --page-bytes 2097152 --stripe-pages 1 --cache-pages 1"
   with_tool(() => {
-    run = run_steps("{options} --sweep --pages --survivors", [
+    output = reports_on("{options} --sweep --pages --survivors", [
       "new a 2 2097120; new b 1 2097136; new c 0 2097144",
       "link a 0 b; link b 0 c; root a; read c; link a 0 b; pause",
       "unlink a 0; read b; link a 1 c; pause",
       "new d 1 2097136; read c; link a 0 d; read d; link d 0 a; unlink d 0; read a; unlink a 1",
     ])
-    expect run.exit_code == 0 and run.stderr == ""
-    expect run.stdout == """
+    expect output == """
       pause 1, at line 9
         survivors         3 of 3 objects
         modified pages    0 traced here, 0 sent back
@@ -855,9 +825,8 @@ test "a seed gives each message its delay, while batches are held back" with sce
   steps.push("root n0; root n6; read junk; pause; unlink n0 0; unroot n6")
   options = "--servers 5 --page-bytes 64 --stripe-pages 1 --cache-pages 1"
   with_tool(() => {
-    run = run_steps("{options} --max-delay 9 --seed 7 --min-batch 2", [steps.join("; ")])
-    expect run.exit_code == 0 and run.stderr == ""
-    expect run.stdout == """
+    output = reports_on("{options} --max-delay 9 --seed 7 --min-batch 2", [steps.join("; ")])
+    expect output == """
       pause 1, at line 53
         survivors         12 of 13 objects
         modified pages    0 traced here, 0 sent back
@@ -883,14 +852,16 @@ test "a seed gives each message its delay, while batches are held back" with sce
   })
 }
 
-test "a chain of batches that never fill, in full" with scenarios {
+// Each of the two links between servers waits for eight rounds, and so does the last credit.
+// There are also three briefings, and two servers repay that credit before their link comes.
+test "a batch that never fills still leaves, so what it leads to survives" with scenarios {
+  min_batch = each(2, 8, Int.max_value())
   with_tool(() => {
-    run = run_steps("{three} --min-batch 8 --survivors", [
+    output = reports_on("{three} --min-batch {min_batch} --survivors", [
       "new a 1 48; new b 1 48; new c 0 56; new junk 0 56; link a 0 b; link b 0 c; root a",
       "read junk",
     ])
-    expect run.exit_code == 0 and run.stderr == ""
-    expect run.stdout == """
+    expect output == """
       pause 1, at the end
         survivors         3 of 4 objects
         modified pages    0 traced here, 0 sent back
