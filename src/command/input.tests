@@ -1,6 +1,51 @@
 // Reading the options and the workload, and refusing mistakes in them.
-import server/scenarios { CommandResult, run_command }
-import ../main { with_tool }
+import server/scenarios { CommandResult, run_command, write_file }
+import ../main { output_of, with_tool }
+
+test "a named file may have comments, blank lines and CR LF, and may repeat a root" with scenarios {
+  lines = [
+    "# The sump.",
+    "new pump 1 0",
+    "",
+    "new valve 0 8  # It is never linked.",
+    "root pump",
+    "root pump",
+    "unroot valve",
+    "pause",
+    "new valve 0 16",
+    "root valve",
+    "unroot pump",
+  ]
+
+  with_tool(() => {
+    write_file("plant/sump.txt", lines.join("\r\n") + "\r\n")
+    expect output_of("run plant/sump.txt --survivors") == """
+      pause 1, at line 8
+        survivors         1 of 2 objects
+        modified pages    1 traced here, 0 sent back
+        marking           0 links in 2 messages, over 10 rounds
+        traffic           139 bytes
+          links           2
+          modified pages  1
+          overhead        136
+        fetch everything  0 bytes, for 0 pages
+        comparison        there was nothing to fetch
+        survivor pump
+      pause 2, at the end
+        survivors         1 of 2 objects
+        modified pages    1 traced here, 0 sent back
+        marking           0 links in 2 messages, over 10 rounds
+        traffic           139 bytes
+          links           2
+          modified pages  1
+          overhead        136
+        fetch everything  0 bytes, for 0 pages
+        comparison        there was nothing to fetch
+        survivor valve
+
+      """
+  })
+}
 
 test "a workload is paused at its end, unless its last step was a pause" with scenarios {
   with_tool(() => {

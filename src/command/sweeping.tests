@@ -103,6 +103,71 @@ test "the links on a freed page don't come back from its server" with scenarios 
   })
 }
 
+test "a large page that's reused has no link left, even at its far end" with scenarios {
+  options = "--servers 1 --page-bytes 8192 --cache-pages 1 --sweep --pages --survivors"
+  steps = as_lines([
+    "new old 1000 8; new bait 0 8184; link old 999 bait; root old; root bait; read bait",
+    "link old 0 bait; pause",
+    "unroot old; pause",
+    "new fresh 1023 0; root fresh; unroot bait; pause",
+    "link fresh 1023 fresh; pause",
+  ])
+
+  with_tool(() => {
+    run = run_command("run {options}", input: steps)
+    expect run.exit_code == 1
+    expect run.stderr == "marker: line 15: the object has no such link slot\n"
+    expect run.stdout == """
+      pause 1, at line 8
+        survivors         2 of 2 objects
+        modified pages    0 traced here, 1 sent back
+        marking           2 links in 2 messages, over 10 rounds
+        sweep             0 pages freed, 2 of 2 in use, 16,208 bytes alive
+        traffic           275 bytes
+          links           5
+          modified pages  4
+          overhead        136
+          sweep           130
+        fetch everything  8,320 bytes, for 1 page
+        comparison        marking and sweeping sent 3.31% as much
+        page  bytes to trace here  bytes to send back  method
+           0                    6                   5  send back
+        survivor old on page 0
+        survivor bait on page 1
+      pause 2, at line 10
+        survivors         1 of 2 objects
+        modified pages    0 traced here, 0 sent back
+        marking           1 link in 2 messages, over 10 rounds
+        sweep             1 page freed, 1 of 2 in use, 8,192 bytes alive
+        traffic           270 bytes
+          links           4
+          modified pages  0
+          overhead        136
+          sweep           130
+        fetch everything  8,320 bytes, for 1 page
+        comparison        marking and sweeping sent 3.25% as much
+        page  bytes to trace here  bytes to send back  method
+        survivor bait on page 1
+      pause 3, at line 14
+        survivors         1 of 2 objects
+        modified pages    1 traced here, 0 sent back
+        marking           0 links in 2 messages, over 10 rounds
+        sweep             1 page freed, 1 of 2 in use, 8,192 bytes alive
+        traffic           270 bytes
+          links           2
+          modified pages  1
+          overhead        136
+          sweep           131
+        fetch everything  8,320 bytes, for 1 page
+        comparison        marking and sweeping sent 3.25% as much
+        page  bytes to trace here  bytes to send back  method
+           0                    4                   6  trace here
+        survivor fresh on page 0
+
+      """
+  })
+}
+
 test "an empty heap is swept with no messages" with scenarios {
   with_tool(() => {
     output = reports_on("--sweep", [])

@@ -1,6 +1,6 @@
 // Which links cross between machines, and how many rounds their messages take.
 import server/scenarios { run_command }
-import ../main { with_tool }
+import ../main { reports_on, with_tool }
 
 // The object fills eight pages of 512 bytes, and the cache ends up with a clean copy of the last.
 const eight_pages = "new a 0 4032\nroot a\nread a"
@@ -32,5 +32,29 @@ test "the longest delay and the seed decide how many rounds a pause takes" with 
     rounds = [0, 1, 2].map(seed => rounds_with("--max-delay 50 --seed {seed}"))
     expect rounds.all(count => 402 <= count <= 500) and Set.of(rounds).size > 1
     expect rounds_with("--max-delay 50 --seed 1") == rounds[1]
+  })
+}
+
+// Each object has a server to itself. Each step along the chain halves the credit, until a server
+// has too little for two batches. So 81 links are sent, though there are only 78 and the root.
+test "a server that's short of credit sends its links by way of the main computer" with scenarios {
+  steps = List.filled_by(40, n => "new c{n} 2 8")
+    + List.filled_by(40, n => "new leaf{n} 0 24")
+    + List.filled_by(39, n => "link c{n} 0 c{n + 1}; link c{n} 1 leaf{n}")
+  options = "--servers 80 --page-bytes 32 --stripe-pages 1 --cache-pages 1"
+  with_tool(() => {
+    expect reports_on(options, [steps.join("; "), "root c0; read leaf39"]) == """
+      pause 1, at the end
+        survivors         79 of 80 objects
+        modified pages    0 traced here, 0 sent back
+        marking           81 links in 262 messages, over 50 rounds
+        traffic           18,023 bytes
+          links           344
+          modified pages  0
+          overhead        17,679
+        fetch everything  2,592 bytes, for 79 pages
+        comparison        marking sent 695.33% as much
+
+      """
   })
 }
