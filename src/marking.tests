@@ -23,6 +23,13 @@ fn World.new(seed: Int) -> World {
 
 fn World.pick(edit self) -> Int { @rng.choice(@live) else panic("there's a live object") }
 
+data Roots { indexes: List<Int>, addresses: List<Address> }
+
+fn World.any_roots(edit self, count: Size) -> Roots {
+  indexes = List.filled_by(count, _ => @pick())
+  Roots { indexes, addresses: indexes.map(index => @objects[index].address) }
+}
+
 fn World.mutate(edit self) {
   for _ in 0..@rng.between(1, 40) {
     links = @rng.below(if @rng.chance(0.1) { 20 } else { 4 })
@@ -99,19 +106,18 @@ test "the survivors are those of an ordinary trace, pause after pause" (seed: In
   var world = World.new(seed)
   for _ in 0..3 {
     world.mutate()
-    roots = List.filled_by(world.rng.below(5), _ => world.pick())
+    roots = world.any_roots(world.rng.below(5))
     decisions = world.any_decisions()
     settings = world.any_settings()
-    addresses = roots.map(root => world.objects[root].address)
 
     // The poison would outlast the pause on a kept page, so it goes in a copy.
     var poisoned = copy world
     poisoned.poison_stale_words(decisions)
-    wary = mark(edit poisoned.heap.memory, addresses, decisions, settings)
-    marking = mark(edit world.heap.memory, addresses, decisions, settings)
+    wary = mark(edit poisoned.heap.memory, roots.addresses, decisions, settings)
+    marking = mark(edit world.heap.memory, roots.addresses, decisions, settings)
     expect wary.network.traffic == marking.network.traffic
 
-    expected = world.ordinary_trace(roots)
+    expected = world.ordinary_trace(roots.indexes)
     shape = world.heap.memory.layout
     for index, object in world.objects {
       for part in 0..object.page_count(shape) {
@@ -137,7 +143,7 @@ test "the survivors are those of an ordinary trace, pause after pause" (seed: In
 
 // Runs a pause round by round, and also returns every message that arrived.
 fn World.watch_pause(edit self, settings: Settings) -> (Marking, List<Envelope>) {
-  roots = List.filled_by(3, _ => @pick()).map(root => @objects[root].address)
+  roots = @any_roots(3).addresses
   decisions = @any_decisions()
   var marking = start(edit @heap.memory, roots, decisions, settings), arrived = List<Envelope>()
   while not marking.network.is_repaid() {
@@ -313,7 +319,7 @@ fn Marking.run_every_turn(edit self, edit memory: Memory) {
 test "leaving out what's idle changes no message or delay" (seed: Int) {
   var world = World.new(seed)
   for _ in 0..3 { world.mutate() }
-  roots = List.filled_by(3, _ => world.pick()).map(root => world.objects[root].address)
+  roots = world.any_roots(3).addresses
   decisions = world.any_decisions()
   settings = Settings {
     ..world.any_settings(),
@@ -332,7 +338,7 @@ test "a list that changes server at every link costs one message for each" {
   var heap = ObjectHeap.new(Layout { servers: 3, page_shift: 1, stripe_shift: 1 }, 1)
   objects = List.filled_by(1000, _ => heap.allocate(1, 0))
   for at in 1..1000 { heap.set_link(objects[at - 1], 0, objects[at]) }
-  decisions = plan.decide(heap.memory).map(decision => Decision { ..decision, method: :send_back })
+  decisions = plan.force_method(heap, :send_back)
   marking = mark(edit heap.memory, [objects[0].address], decisions, Settings {})
   expect objects.all(object => marking.is_marked(heap.memory, object.address))
 

@@ -6,6 +6,11 @@ import ./layout { Layout }
 // Pages have 512 words, and pages 0 and 1 are on the first of two servers.
 const two_servers = Layout { servers: 2, page_shift: 9, stripe_shift: 10 }
 
+// Returns a decision to use this method for each modified page, whatever its estimates are.
+pub fn force_method(heap: ObjectHeap, method: Method) -> List<Decision> {
+  decide(heap.memory).map(decision => Decision { ..decision, method })
+}
+
 fn methods(heap: ObjectHeap) -> List<(Int, Method)> {
   decide(heap.memory).map(decision => (decision.page, decision.method))
 }
@@ -73,7 +78,7 @@ fn ObjectHeap.write_everything_back(edit self) {
 
 // Returns the bytes of a pause's messages, without their headers and credit.
 fn body_bytes(take heap: ObjectHeap, root: Int, method: Method) -> Int {
-  decisions = decide(heap.memory).map(each => Decision { ..each, method })
+  decisions = force_method(heap, method)
   marking.mark(edit heap.memory, [root], decisions, Settings {}).network.traffic.body_bytes
 }
 

@@ -306,10 +306,8 @@ fn Replay.traffic_with(self, decisions: [Decision]) -> Traffic {
   marking.mark(edit memory, @roots.keys(), decisions, @settings).network.traffic
 }
 
-fn Replay.plan(self) -> List<Decision> { plan.decide(@heap.memory) }
-
 fn Replay.bytes_if_all(self, method: Method) -> Int {
-  @traffic_with(@plan().map(each => Decision { ..each, method })).bytes()
+  @traffic_with(plan.force_method(@heap, method)).bytes()
 }
 
 // Plays three days of a historian. At each pause, `pause` has to take that step.
@@ -341,7 +339,7 @@ test "on a historian, each page's estimates foretell what the other method would
   shape = Layout { servers: each(1, 4), page_shift: 9, stripe_shift: 11 }
   var played = Replay.new(shape, 48, Settings {})
   played.play_historian(200, (edit replay) => {
-    decisions = replay.plan()
+    decisions = plan.decide(replay.heap.memory)
     chosen_bytes = replay.traffic_with(decisions).body_bytes
     for at, decision in decisions {
       var switched = copy decisions

@@ -1,6 +1,6 @@
 import ./network { Settings }
 import ./objects { ObjectHeap }
-import ./plan { Decision, Method }
+import ./plan { Method }
 
 // Each object fills a page of two words, and has one slot.
 fn heap_of_pages(count: Size, servers: Int, cache_pages: Int) -> ObjectHeap {
@@ -10,7 +10,7 @@ fn heap_of_pages(count: Size, servers: Int, cache_pages: Int) -> ObjectHeap {
 }
 
 fn ObjectHeap.verdict(edit self, root_pages: [Int], method: Method) -> Verdict {
-  decisions = plan.decide(@memory).map(each => Decision { ..each, method })
+  decisions = plan.force_method(self, method)
   marked = marking.mark(edit @memory, root_pages.map(page => 2 * page), decisions, Settings {})
   judge(marked, @memory, @space.in_use.list())
 }
