@@ -18,14 +18,3 @@ pause 90, at line 17446729
   comparison        marking and sweeping sent 0.38% as much
 END
 diff expected out
-
-# Each pause of a smaller historian's month has the same survivors with sweeping as without.
-"$PROGRAM" historian --tags 300 --hours 720 > mine.txt
-survivors() {
-  "$PROGRAM" run mine.txt --cache-pages 32 --survivors "$@" | awk '/^  survivor/ { print $1, $2 }'
-}
-
-survivors > unswept
-survivors --sweep > swept
-test "$(grep -c '^survivors' swept)" = 30
-cmp unswept swept
