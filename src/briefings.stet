@@ -5,7 +5,7 @@ part proofs/briefings
 import bitset { BitSet }
 import ./cache { Cache, Change }
 import ./layout {
-  Address, Layout, a_page_stays_whole, no_two_words_share_a_place, pages_stay_apart,
+  Address, Layout, a_page_stays_whole_at_home, no_two_words_share_a_place, pages_stay_apart,
 }
 import ./memory { Memory }
 import ./message { Briefing }
@@ -104,7 +104,7 @@ pub fn prepare(
     prove every address: Address {
       if layout.page_of(address) == decision.page { layout.home(address) == home }
     } by {
-      a_page_stays_whole(layout, address)
+      a_page_stays_whole_at_home(layout, address)
     }
 
     add(

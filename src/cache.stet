@@ -137,7 +137,7 @@ pub fn Cache.store(edit self, address: Address, words: [u64], at_home: [u64]) {
             (old self).word(each)
           }
   } by {
-    a_run_stays_whole(old self, address, each)
+    a_run_stays_whole_in_the_cache(old self, address, each)
   }
 
   start = @offset_of(address) else panic("the page is in the cache")

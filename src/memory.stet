@@ -143,7 +143,7 @@ pub fn Memory.view(self, address: Address) -> View {
   }
 
   prove every each: Address { @layout.is_run(address, each) } by {
-    layout.a_run_stays_whole(@layout, address, each)
+    layout.a_run_stays_whole_at_home(@layout, address, each)
   }
 
   words = @servers[@layout.home(address)]
@@ -163,7 +163,7 @@ pub fn Memory.store(edit self, address: Address, words: [u64]) {
   (page, start) = (@layout.page_of(address), @layout.offset_at_home(address))
   @set_extent(page, max(@extent(page), @layout.within_page(address) + words.size))
   prove every each: Address { @layout.is_run(address, each) } by {
-    layout.a_run_stays_whole(@layout, address, each)
+    layout.a_run_stays_whole_at_home(@layout, address, each)
   }
 
   @cache.store(address, words, @servers[@layout.home(address)][start..start + words.size])

@@ -6,7 +6,7 @@ import splitmix
 import ./cache { Capacity }
 import ./cell { Header }
 import ./census { Censuses }
-import ./layout { Address, Layout, a_run_stays_whole, max_heap_words, word_bytes }
+import ./layout { Address, Layout, a_run_stays_whole_at_home, max_heap_words, word_bytes }
 import ./memory { Memory }
 import ./space { Space }
 import ./spec/graph { Graph, a_link_is_followed }
@@ -326,7 +326,7 @@ pub fn ObjectHeap.write(edit self, object: Object, offset: Size, bytes: Size) {
     prove every each: Address {
       if 0 <= each - address < count { layout.within_page(each) >= layout.within_page(address) }
     } by {
-      a_run_stays_whole(layout, address, each)
+      a_run_stays_whole_at_home(layout, address, each)
     }
 
     @memory.store(address, words[..count])

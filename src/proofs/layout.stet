@@ -9,7 +9,7 @@ pub proof fn no_two_words_share_a_place(layout: Layout, a: Address, b: Address) 
   a_link_arrives_unchanged(layout, b)
 }
 
-pub proof fn a_page_stays_whole(layout: Layout, address: Address) {
+pub proof fn a_page_stays_whole_at_home(layout: Layout, address: Address) {
   spec start = layout.page_start(layout.page_of(address))
   claim layout.home(address) == layout.home(start)
   claim layout.offset_at_home(address) == layout.offset_at_home(start) + layout.within_page(address)
@@ -58,8 +58,8 @@ pub proof fn a_page_has_its_place_to_itself(layout: Layout, start: Address, othe
     == (layout.home(other) == layout.home(start) and 0 <= distance < layout.page_words())
   claim if layout.page_of(other) == layout.page_of(start) { distance == layout.within_page(other) }
 
-  a_page_stays_whole(layout, start)
-  a_page_stays_whole(layout, other)
+  a_page_stays_whole_at_home(layout, start)
+  a_page_stays_whole_at_home(layout, other)
   pages_stay_apart(layout, start, other)
 }
 
@@ -74,11 +74,11 @@ pub spec fn Layout.is_run(self, address: Address, other: Address) -> Bool {
   }
 }
 
-pub proof fn a_run_stays_whole(layout: Layout, address: Address, other: Address) {
+pub proof fn a_run_stays_whole_at_home(layout: Layout, address: Address, other: Address) {
   claim layout.is_run(address, other)
 
-  a_page_stays_whole(layout, address)
-  a_page_stays_whole(layout, other)
+  a_page_stays_whole_at_home(layout, address)
+  a_page_stays_whole_at_home(layout, other)
 }
 
 pub proof fn an_offset_is_at_home(layout: Layout, server: Size, offset: Size, address: Address) {

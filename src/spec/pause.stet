@@ -88,7 +88,7 @@ pub proof fn the_main_computer_has_whole_pages(pause: Pause) {
         and (a == b or pause.cache.offset_of(b) != offset)
     }
   } by {
-    cache.a_page_stays_whole(pause.cache, a, b)
+    cache.a_page_stays_whole_in_the_cache(pause.cache, a, b)
 
     // No two pages have the same frame.
     cache.no_two_words_share_an_offset(pause.cache, a, b)
@@ -106,8 +106,8 @@ pub proof fn a_server_has_whole_pages(pause: Pause, server: Size) {
         and (a == b or pause.offset_on(server, b) != offset)
     }
   } by {
-    layout.a_page_stays_whole(shape, a)
-    layout.a_page_stays_whole(shape, b)
+    layout.a_page_stays_whole_at_home(shape, a)
+    layout.a_page_stays_whole_at_home(shape, b)
     if pause.offset_on(server, b) == pause.offset_on(server, a) {
       layout.no_two_words_share_a_place(shape, a, b)
     }
