@@ -125,6 +125,8 @@ fn Object.field_address(self, layout: Layout, field: Size) -> Address {
   }
 
   per_cell = fields_per_cell(layout)
+
+  // Most fields are in the first cell. The last line would do for them too, but dividing is slow.
   if field < per_cell { return @address + 1 + field }
   @address + layout.page_start(field / per_cell) + 1 + field % per_cell
 }
