@@ -100,7 +100,7 @@ pub fn prepare(
       if briefings.get(number) is some(each) { covers(pause, number, each, decisions[.._at]) }
     }
 
-    home = layout.home(layout.page_start(decision.page))
+    home = layout.home_of_page(decision.page)
     prove every address: Address {
       if layout.page_of(address) == decision.page { layout.home(address) == home }
     } by {
@@ -153,7 +153,7 @@ spec fn covers(pause: Pause, server: Size, said: Briefing, done: [Decision]) -> 
 fn list_as_stale(edit briefing: Briefing, layout: Layout, start: Address) {
   claim briefing.offsets == old briefing.offsets, briefing.words == old briefing.words
   claim every address: Address {
-    listed = u32(layout.page_of(layout.offset_at_home(address)))
+    listed = u32(layout.page_at_home(address))
     if layout.home(address) == layout.home(start) {
       briefing.stale_pages.has(listed)
         == ((old briefing).stale_pages.has(listed)
@@ -163,7 +163,7 @@ fn list_as_stale(edit briefing: Briefing, layout: Layout, start: Address) {
     pages_stay_apart(layout, address, start)
   }
 
-  briefing.stale_pages.push(u32(layout.page_of(layout.offset_at_home(start))))
+  briefing.stale_pages.push(u32(layout.page_at_home(start)))
 }
 
 fn add_changes(edit briefing: Briefing, layout: Layout, changes: [Change]) {

@@ -53,7 +53,7 @@ fn Census.count_target(edit self, target: Address, more: Int) {
   page = u32(@layout.page_of(target))
   if page == @page {
     @inside += more
-  } else if @layout.home(target) != @layout.home(@layout.page_start(@page)) {
+  } else if @layout.home(target) != @layout.home_of_page(@page) {
     @on_other_servers += more
   } else {
     at = @on_home.partition_point(each => each.page < page)

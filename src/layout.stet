@@ -56,6 +56,11 @@ pub fn Layout.offset_at_home(self, address: Address) -> Size {
   ((stripe / @servers) << @stripe_shift) + @within_stripe(address)
 }
 
+pub fn Layout.home_of_page(self, page: Size) -> Size { @home(@page_start(page)) }
+
+// Returns the number that the address's page has in its server's own memory.
+pub fn Layout.page_at_home(self, address: Address) -> Size { @page_of(@offset_at_home(address)) }
+
 // Undoes `home` and `offset_at_home`.
 pub fn Layout.address_of(self, server: Size, offset: Size) -> Address {
   claim result == @address_at(server, offset)

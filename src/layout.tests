@@ -3,6 +3,8 @@ test "stripes go to the servers in turn, and sit side by side there" {
   addresses = [0, 7, 8, 16, 24, 37]
   expect addresses.map(address => layout.home(address)) == [0, 0, 1, 2, 0, 1]
   expect addresses.map(address => layout.offset_at_home(address)) == [0, 7, 0, 0, 8, 13]
+  expect addresses.map(address => layout.page_at_home(address)) == [0, 1, 0, 0, 2, 3]
+  expect [0, 1, 2, 4, 6, 9].map(page => layout.home_of_page(page)) == [0, 0, 1, 2, 0, 1]
   expect layout.page_of(37) == 9 and layout.within_page(37) == 1 and layout.page_start(9) == 36
 }
 

@@ -105,7 +105,7 @@ fn Memory.set_extent(edit self, page: Size, extent: Size) {
 pub fn Memory.add_page(edit self) {
   claim @loses_nothing(old self)
 
-  home = @layout.home(@layout.page_start(@page_count))
+  home = @layout.home_of_page(@page_count)
   if home == @servers.size { @servers.push([]) }
   @servers[home].grow_by(@layout.page_words(), 0)
   @page_count += 1
@@ -115,7 +115,7 @@ pub fn Memory.add_page(edit self) {
 pub fn Memory.erase(edit self, page: Size) {
   claim @has_erased(old self, [page])
 
-  (home, start) = @place_at_home(page)
+  (home, start) = @place_at_home(@layout.page_start(page))
   @servers[home][start..start + @layout.page_words()][..@extent(page)].fill(0)
   @set_extent(page, 0)
   @cache.discard(page)
@@ -126,7 +126,9 @@ pub fn Memory.load(edit self, address: Address) -> u64 {
   claim if (old self).is_coherent() { result == (old self).word(address) }
 
   @bring_in(address)
-  @cache.word(address) else @servers[@layout.home(address)][@layout.offset_at_home(address)]
+  if @cache.word(address) is some(word) { return word }
+  (home, offset) = @place_at_home(address)
+  @servers[home][offset]
 }
 
 // Returns the main computer's copy of a page that it has, from the address on. That isn't a use of
@@ -142,12 +144,8 @@ pub fn Memory.view(self, address: Address) -> View {
     }
   }
 
-  prove every each: Address { @layout.is_run(address, each) } by {
-    layout.a_run_stays_whole_at_home(@layout, address, each)
-  }
-
-  words = @servers[@layout.home(address)]
-  @cache.view(address, @layout.rest_of_page(words, @layout.offset_at_home(address)))
+  (home, offset) = @place_at_home(address)
+  @cache.view(address, @layout.rest_of_page(@servers[home], offset))
 }
 
 // Stores the words from the address on. They have to be on one page.
@@ -160,13 +158,10 @@ pub fn Memory.store(edit self, address: Address, words: [u64]) {
   }
 
   @bring_in(address)
-  (page, start) = (@layout.page_of(address), @layout.offset_at_home(address))
+  page = @layout.page_of(address)
   @set_extent(page, max(@extent(page), @layout.within_page(address) + words.size))
-  prove every each: Address { @layout.is_run(address, each) } by {
-    layout.a_run_stays_whole_at_home(@layout, address, each)
-  }
-
-  @cache.store(address, words, @servers[@layout.home(address)][start..start + words.size])
+  (home, offset) = @place_at_home(address)
+  @cache.store(address, words, @servers[home][offset..offset + words.size])
 }
 
 // Notes a use of the address's page, or fetches it if the cache doesn't have it.
@@ -182,7 +177,7 @@ fn Memory.bring_in(edit self, address: Address) {
 pub fn Memory.write_back(edit self, page: Size) {
   claim @loses_nothing(old self)
 
-  (home, start) = @place_at_home(page)
+  (home, start) = @place_at_home(@layout.page_start(page))
   var at: Size = 0
   while @cache.next_changes(page, at) is some((first, words)) {
     invariant if @cache.layout == @layout {
@@ -200,17 +195,26 @@ pub fn Memory.write_back(edit self, page: Size) {
   @cache.mark_clean(page)
 }
 
-// Returns the page's server, and the offset at which the page starts there.
-fn Memory.place_at_home(self, page: Size) -> (Size, Size) {
-  claim every address: Address {
-    distance = @layout.offset_at_home(address) - result.1
-    is_there = @layout.home(address) == result.0 and 0 <= distance < @layout.page_words()
-    is_there == (@layout.page_of(address) == page)
-      and (not is_there or distance == @layout.within_page(address))
-  } by {
-    layout.a_page_has_its_place_to_itself(@layout, @layout.page_start(page), address)
+// Returns the address's server, and the offset of its word there.
+fn Memory.place_at_home(self, address: Address) -> (Size, Size) {
+  claim every each: Address { @layout.is_run(address, each) } by {
+    layout.a_run_stays_whole_at_home(@layout, address, each)
   }
 
-  address = @layout.page_start(page)
+  // The page's other words are around it, in the same order, and no other page's are among them.
+  claim every each: Address {
+    distance = @layout.offset_at_home(each) - (result.1 - @layout.within_page(address))
+    is_there = @layout.home(each) == result.0 and 0 <= distance < @layout.page_words()
+    is_there == (@layout.page_of(each) == @layout.page_of(address))
+      and (not is_there or distance == @layout.within_page(each))
+  } by {
+    layout.a_page_stays_whole_at_home(@layout, address)
+    layout.a_page_has_its_place_to_itself(
+      @layout,
+      @layout.page_start(@layout.page_of(address)),
+      each,
+    )
+  }
+
   (@layout.home(address), @layout.offset_at_home(address))
 }

@@ -33,7 +33,7 @@ test "paging never loses a write" (cache_pages: SmallCapacity, accesses: List<Ac
 
   // A server's copy, with the cache's changes applied, is the newest data.
   for page in 0..8 {
-    (home, start) = memory.place_at_home(page)
+    (home, start) = memory.place_at_home(4 * page)
     var words = copy memory.servers[home][start..start + 4]
     if memory.cache.is_modified(page) {
       for change in memory.cache.changes(page) { words[change.address - 4 * page] = change.word }

@@ -40,7 +40,7 @@ spec fn lists_kept_pages(pause: Pause, server: Size, pages: BitSet) -> Bool {
   layout = pause.graph.layout
   every address: Address {
     if layout.home(address) == server {
-      pages.has(layout.page_of(layout.offset_at_home(address))) == pause.is_kept(address)
+      pages.has(layout.page_at_home(address)) == pause.is_kept(address)
     }
   }
 }
@@ -168,7 +168,7 @@ fn Server.trace(edit self, words: [u64]) -> List<u32>? {
   claim before marker.scan(address: scanned) {
     old @layout.home(scanned) == old @number
       and old @stale_pages is some(pages)
-      and not pages.has(old @layout.page_of(old @layout.offset_at_home(scanned)))
+      and not pages.has(old @layout.page_at_home(scanned))
   }
 
   claim @number == old @number,

@@ -56,7 +56,7 @@ fn free_among(
   var found = List<Size>()
   for page in pages {
     start: Address = layout.page_start(page)
-    is_free = answers[layout.home(start)][layout.page_of(layout.offset_at_home(start))]
+    is_free = answers[layout.home(start)][layout.page_at_home(start)]
     prove layout.page_of(start) == page
     if is_free { found.push(page) }
   }
@@ -86,7 +86,7 @@ fn judge_on_main(
     proof an_offset_is_at_home(layout, server, layout.page_start(page), start)
     prove marked.servers[server].is_stale(page) == marked.kept_pages.has(layout.page_of(start))
     prove every address: Address {
-      if layout.home(address) == server and layout.page_of(layout.offset_at_home(address)) == page {
+      if layout.home(address) == server and layout.page_at_home(address) == page {
         layout.page_of(address) == layout.page_of(start)
       }
     } by {

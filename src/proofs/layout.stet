@@ -46,8 +46,7 @@ proof fn a_stripe_has_whole_pages(word: Int, page: Int, pages: Int, earlier_stri
 
 pub proof fn pages_stay_apart(layout: Layout, a: Address, b: Address) {
   claim (layout.page_of(a) == layout.page_of(b))
-    == (layout.home(a) == layout.home(b)
-      and layout.page_of(layout.offset_at_home(a)) == layout.page_of(layout.offset_at_home(b)))
+    == (layout.home(a) == layout.home(b) and layout.page_at_home(a) == layout.page_at_home(b))
 }
 
 pub proof fn a_page_has_its_place_to_itself(layout: Layout, start: Address, other: Address) {

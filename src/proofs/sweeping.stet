@@ -5,7 +5,7 @@ part of sweeping
 spec fn is_right_answer(marked: Marking, layout: Layout, server: Size, are_free: [Bool]) -> Bool {
   opaque
   every address: Address {
-    page = layout.page_of(layout.offset_at_home(address))
+    page = layout.page_at_home(address)
     if layout.home(address) == server and are_free.get(page) is some(is_free) {
       is_free == not marked.has_marked_page(layout.page_of(address))
     }
@@ -23,7 +23,7 @@ spec fn is_right_request(
 ) -> Bool {
   opaque
   are_dead.size == server.stale_before(page_count) and every address: Address {
-    page = layout.page_of(layout.offset_at_home(address))
+    page = layout.page_at_home(address)
     if layout.home(address) == server.number and page < page_count and server.is_stale(page) {
       are_dead.get(server.stale_before(page))
         == not marked.main_marker.has_marked_page(layout.page_of(address))
@@ -52,7 +52,7 @@ proof fn the_answer_is_right(
 
   prove every address: Address {
     if shape.home(address) == number
-        and are_free.get(shape.page_of(shape.offset_at_home(address))) is some(is_free) {
+        and are_free.get(shape.page_at_home(address)) is some(is_free) {
       is_free == not marked.has_marked_page(shape.page_of(address))
     }
   } by {
