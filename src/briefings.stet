@@ -37,7 +37,7 @@ pub spec fn is_plan_of(pause: Pause, decisions: [Decision]) -> Bool {
 }
 
 pub spec fn is_pause_of(pause: Pause, memory: Memory, roots: [Address]) -> Bool {
-  memory.is_coherent()
+  memory.is_within_extents()
     and pause.graph == memory.graph(roots)
     and identical(pause.cache, memory.cache)
 }

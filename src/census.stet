@@ -15,7 +15,8 @@ const words_per_correction = 64
 
 pub data TargetPage { page: u32, targets: u32 }
 
-// A target is counted once, however many of the page's links lead to it.
+// A target is counted once, however many of the page's links lead to it. A page stays in `on_home`
+// when its last target goes, with a count of 0, which adds nothing to an estimate.
 pub type Census {
   layout: Layout,
   page: Size,

@@ -85,7 +85,7 @@ pub fn mark(
   decisions: [Decision],
   settings: Settings,
 ) -> Marking {
-  proved require memory.is_coherent()
+  proved require memory.is_within_extents()
 
   // The marks are exactly those of an ordinary trace of the newest data.
   claim every address: Address {
@@ -134,7 +134,7 @@ fn start(
   settings: Settings,
 ) -> Marking {
   require decisions.map(decision => decision.page) == memory.cache.modified_pages()
-  proved require memory.is_coherent()
+  proved require memory.is_within_extents()
   claim briefings.has_begun(result.pause, old memory, memory, roots)
   claim briefings.are_carried_out(decisions, result.pause, memory.cache)
   claim result.is_between_rounds(memory)

@@ -36,8 +36,9 @@ pub spec fn Memory.graph(self, roots: [Address]) -> Graph {
   Graph { layout: @layout, words: range_list(0, max_heap_words).map(at => @word(at)), roots }
 }
 
-// Whether no machine has anything of a page beyond its extent. That's so between pauses.
-pub spec fn Memory.is_coherent(self) -> Bool {
+// Whether no machine has anything of a page past its extent, so that erasing that much erases all
+// of it. That's so between pauses.
+pub spec fn Memory.is_within_extents(self) -> Bool {
   @cache.layout == @layout and every address: Address {
     @layout.within_page(address) < @extent(@layout.page_of(address))
       or (@word_at_home(address) == 0 and not @cache.has_changed(address))
@@ -45,8 +46,8 @@ pub spec fn Memory.is_coherent(self) -> Bool {
 }
 
 pub spec fn Memory.loses_nothing(self, before: Memory) -> Bool {
-  if before.is_coherent() {
-    @is_coherent()
+  if before.is_within_extents() {
+    @is_within_extents()
       and @layout == before.layout
       and every address: Address { @word(address) == before.word(address) }
   }
@@ -58,8 +59,8 @@ pub spec fn Memory.has_nothing_at(self, address: Address) -> Bool {
 
 // Whether no machine has anything of these pages now, and the rest are as they were.
 pub spec fn Memory.has_erased(self, before: Memory, pages: [Size]) -> Bool {
-  if before.is_coherent() {
-    @is_coherent()
+  if before.is_within_extents() {
+    @is_within_extents()
       and @layout == before.layout
       and (every page: Size {
         @cache.has(page) == (before.cache.has(page) and not pages.has(page))
@@ -76,7 +77,7 @@ pub spec fn Memory.has_erased(self, before: Memory, pages: [Size]) -> Bool {
 }
 
 pub fn Memory.new(layout: Layout, cache_pages: Capacity) -> Memory {
-  claim result.is_coherent()
+  claim result.is_within_extents()
 
   Memory { layout, cache: Cache.new(layout, cache_pages) }
 }
@@ -123,7 +124,7 @@ pub fn Memory.erase(edit self, page: Size) {
 
 pub fn Memory.load(edit self, address: Address) -> u64 {
   claim @loses_nothing(old self)
-  claim if (old self).is_coherent() { result == (old self).word(address) }
+  claim if (old self).is_within_extents() { result == (old self).word(address) }
 
   @bring_in(address)
   if @cache.word(address) is some(word) { return word }
@@ -151,8 +152,8 @@ pub fn Memory.view(self, address: Address) -> View {
 // Stores the words from the address on. They have to be on one page.
 pub fn Memory.store(edit self, address: Address, words: [u64]) {
   require @layout.within_page(address) + words.size <= @layout.page_words()
-  claim if (old self).is_coherent() {
-    @is_coherent() and every each: Address {
+  claim if (old self).is_within_extents() {
+    @is_within_extents() and every each: Address {
       @word(each) == (words.get(each - address) else (old self).word(each))
     }
   }

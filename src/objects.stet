@@ -88,7 +88,7 @@ pub spec fn ObjectHeap.holds(self, object: Object) -> Bool {
 
 // Whether nothing has changed but fields, none of which is the first word of a page.
 pub spec fn ObjectHeap.has_same_cells(self, before: ObjectHeap) -> Bool {
-  @memory.is_coherent()
+  @memory.is_within_extents()
     and @memory.layout == before.memory.layout
     and identical(@space, before.space)
     and @top == before.top
@@ -106,7 +106,7 @@ pub spec fn ObjectHeap.has_freed(self, before: ObjectHeap, pages: [Size]) -> Boo
 }
 
 pub fn ObjectHeap.new(layout: Layout, cache_pages: Capacity) -> ObjectHeap {
-  claim result.memory.is_coherent()
+  claim result.memory.is_within_extents()
 
   ObjectHeap {
     memory: Memory.new(layout, cache_pages),
@@ -214,12 +214,12 @@ pub fn ObjectHeap.take_censuses(edit self) {
 
 // The new object's slots are empty, and all of its data is written.
 pub fn ObjectHeap.allocate(edit self, links: Size, data_bytes: Size) -> Object {
-  claim if (old @memory).is_coherent() { @memory.is_coherent() }
+  claim if (old @memory).is_within_extents() { @memory.is_within_extents() }
   claim @memory.layout == old @memory.layout
-  claim if (old @memory).is_coherent() and succeeds { @holds(result) }
+  claim if (old @memory).is_within_extents() and succeeds { @holds(result) }
 
   // It overlaps no other object, and leaves each one's cells chained together.
-  claim if (old @memory).is_coherent() {
+  claim if (old @memory).is_within_extents() {
     every other: Object {
       if (old self).holds(other) {
         @holds(other) and (fails or other.is_apart_from(result, @memory.layout))
@@ -240,11 +240,11 @@ pub fn ObjectHeap.allocate(edit self, links: Size, data_bytes: Size) -> Object {
 
   write_headers(edit @memory, object)
 
-  // Any other pages were free, so have none.
+  // Only the first page can have a census. Any others were free, and a free page has no census.
   @censuses.note_new_cell(layout.page_of(object.address))
   @write(object, 0, data_bytes)
   prove every other: Object {
-    if (old @memory).is_coherent() and (old self).holds(other) {
+    if (old @memory).is_within_extents() and (old self).holds(other) {
       @holds(other) and other.is_apart_from(object, layout)
     }
   } by {
@@ -258,8 +258,8 @@ fn write_headers(edit memory: Memory, object: Object) {
   spec shape = (old memory).layout
   proved require object.is_well_placed(shape)
   claim memory.layout == shape
-  claim if (old memory).is_coherent() {
-    memory.is_coherent() and is_chained(memory, object) and every address: Address {
+  claim if (old memory).is_within_extents() {
+    memory.is_within_extents() and is_chained(memory, object) and every address: Address {
       object.has(address, shape) or memory.word(address) == (old memory).word(address)
     }
   }
@@ -268,8 +268,8 @@ fn write_headers(edit memory: Memory, object: Object) {
   (cells, per_cell) = (object.page_count(layout), fields_per_cell(layout))
   proof each_page_has_one_cell(object, layout, cells)
   for index in 0..cells {
-    invariant if (old memory).is_coherent() {
-      memory.is_coherent() and every address: Address {
+    invariant if (old memory).is_within_extents() {
+      memory.is_within_extents() and every address: Address {
         (object.has(address, shape) or memory.word(address) == (old memory).word(address))
           and (address >= object.address + index * shape.page_words()
             or is_chained_at(memory, object, address))
@@ -290,8 +290,8 @@ fn write_headers(edit memory: Memory, object: Object) {
 }
 
 pub fn ObjectHeap.set_link(edit self, object: Object, slot: Size, target: Object?) {
-  claim if (old @memory).is_coherent() { @memory.is_coherent() }
-  claim if (old @memory).is_coherent() and object.is_well_placed(old @memory.layout) {
+  claim if (old @memory).is_within_extents() { @memory.is_within_extents() }
+  claim if (old @memory).is_within_extents() and object.is_well_placed(old @memory.layout) {
     @has_same_cells(old self)
   }
 
@@ -304,9 +304,9 @@ pub fn ObjectHeap.set_link(edit self, object: Object, slot: Size, target: Object
 
 // Gives a new value to each word that holds one of these bytes of the object's data.
 pub fn ObjectHeap.write(edit self, object: Object, offset: Size, bytes: Size) {
-  claim if (old @memory).is_coherent() { @memory.is_coherent() }
+  claim if (old @memory).is_within_extents() { @memory.is_within_extents() }
   claim @memory.layout == old @memory.layout
-  claim if (old @memory).is_coherent() and object.is_well_placed(old @memory.layout) {
+  claim if (old @memory).is_within_extents() and object.is_well_placed(old @memory.layout) {
     @has_same_cells(old self)
   }
 
@@ -316,8 +316,8 @@ pub fn ObjectHeap.write(edit self, object: Object, offset: Size, bytes: Size) {
   end = object.links + (offset + bytes).ceil_div(word_bytes)
   var field = object.links + offset / word_bytes, words = [u64(0); words_at_a_time]
   while field < end {
-    invariant if (old @memory).is_coherent() { @memory.is_coherent() }
-    invariant if (old @memory).is_coherent() and object.is_well_placed(layout) {
+    invariant if (old @memory).is_within_extents() { @memory.is_within_extents() }
+    invariant if (old @memory).is_within_extents() and object.is_well_placed(layout) {
       @has_same_cells(old self)
     }
 
@@ -338,7 +338,7 @@ pub fn ObjectHeap.write(edit self, object: Object, offset: Size, bytes: Size) {
 
 // Brings each of the object's pages into the cache.
 pub fn ObjectHeap.read(edit self, object: Object) {
-  claim if (old @memory).is_coherent() { @has_same_cells(old self) }
+  claim if (old @memory).is_within_extents() { @has_same_cells(old self) }
 
   for index in 0..object.page_count(@memory.layout) {
     _ = @memory.load(object.address + @memory.layout.page_start(index))

@@ -55,7 +55,7 @@ pub type Replay {
   roots: Set<Address> = Set(),
   pauses: Int = 0,
 }
-  claim @heap.memory.is_coherent()
+  claim @heap.memory.is_within_extents()
 
   // Each object that hasn't been collected has all of its words on pages in use, and to itself.
   claim every _, object in @objects { @heap.holds(object) }

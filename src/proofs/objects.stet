@@ -83,7 +83,7 @@ pub proof fn freeing_other_pages_leaves_it(
 ) {
   spec shape = before.memory.layout
 
-  require before.memory.is_coherent(), before.holds(object), heap.has_freed(before, pages)
+  require before.memory.is_within_extents(), before.holds(object), heap.has_freed(before, pages)
   require every address: Address {
     if object.has(address, shape) { not pages.has(shape.page_of(address)) }
   }
