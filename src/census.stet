@@ -1,13 +1,11 @@
 // Counts a page's cells and the targets of its links, for the estimates.
 //
-// A census is kept up to date once it's taken. Otherwise each pause would go over all of the page,
-// however little of it had changed or was alive.
+// A census is stored, and brought up to date at each step. Otherwise each pause would go over all
+// of the page, however little of it had changed or was alive. page_size.stet says for how long.
 import ./cell
 import ./layout { Address, Layout }
 import ./memory { Memory }
-
-// A census would take too much memory beside a page of fewer words, so none is kept.
-const min_page_words = 128
+import ./page_size { PageSize }
 
 // A census is dropped once it has more corrections than one for this many words of its page. That
 // keeps it small, and taking it again costs about what those steps did.
@@ -72,19 +70,22 @@ fn Census.count_link(edit self, target: Address, more: Int) {
   if before == 0 or before + more == 0 { @count_target(target, more) }
 }
 
-// The censuses that are kept. They have to hear of each new cell, changed link and freed page.
+// The censuses that are stored. They have to hear of each new cell, changed link and freed page.
 pub type Censuses { by_page: Map<Size, Census> = Map() }
 
 pub fn Censuses.new() -> Censuses { Censuses {} }
 
-pub fn Censuses.get(self, page: Size) -> read Census? { @by_page.get(page) }
+// Returns what `use` makes of a cached page's census. If none is stored, the page is counted now.
+pub fn Censuses.consult<T: Owned>(self, memory: Memory, page: Size, use: fn(Census) -> T) -> T {
+  if @by_page.get(page) is some(census) { use(census) } else { use(Census.of(memory, page)) }
+}
 
-// Takes a census of each modified page that has none. A small page's is kept only while it stays
-// modified, since there are many such pages, and each is quick to count again.
+// Drops the censuses whose time is up, and stores one for each modified page that should have one.
 pub fn Censuses.update(edit self, memory: Memory) {
-  if memory.layout.page_words() < min_page_words { return }
-  if memory.layout.has_small_pages() {
-    @by_page.retain((page, _) => memory.cache.is_modified(page))
+  match PageSize.of(memory.layout).census_life {
+    :not_stored => return
+    :while_modified => @by_page.retain((page, _) => memory.cache.is_modified(page))
+    :until_freed => {}
   }
 
   for page in memory.cache.modified_pages() {

@@ -6,6 +6,8 @@ fn Census.counts(self) -> (Size, Size, List<TargetPage>, Size) {
   (@cells, @inside, @on_home.filter(each => each.targets > 0), @on_other_servers)
 }
 
+fn Censuses.get(self, page: Size) -> read Census? { @by_page.get(page) }
+
 // Pages have 1,024 words, and the even ones are on the first of two servers.
 const two_servers = Layout { servers: 2, page_shift: 10, stripe_shift: 10 }
 
@@ -18,7 +20,7 @@ test "a census counts each target once, by where it is" {
     == (2, 1, [TargetPage { page: 2, targets: 1 }, TargetPage { page: 4, targets: 1 }], 1)
 }
 
-test "a census that's kept agrees with a new one, whatever is linked, evicted or freed" (
+test "a census that's stored agrees with a new one, whatever is linked, evicted or freed" (
   seed: Int,
 ) {
   var rng = random.new(seed), objects = List<(Object, Size)>()
@@ -63,7 +65,7 @@ test "a census with many corrections is dropped" {
   expect heap.censuses.get(0) is none
 }
 
-test "a tiny page has no census kept, and a small one only while it's modified" {
+test "a tiny page has no census stored, and a small one only while it's modified" {
   page_shift = each(6, 7, 9, 10)
   var heap = ObjectHeap.new(Layout { ..two_servers, page_shift }, 8)
   _ = heap.allocate(1, 0)

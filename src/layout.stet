@@ -25,9 +25,6 @@ pub fn Layout.page_words(self) -> Int { 1 << @page_shift }
 
 pub fn Layout.page_bytes(self) -> Int { @page_words() * word_bytes }
 
-// A small page is quick to go over whole. For any other, it pays to keep notes that save that.
-pub fn Layout.has_small_pages(self) -> Bool { @page_bytes() <= 4096 }
-
 // How many pages the addresses cover.
 pub fn Layout.max_pages(self) -> Size { max_heap_words >> @page_shift }
 

@@ -64,7 +64,7 @@ fn World.pages_of(self, index: Int) -> List<Int> {
 
 // The answer mustn't depend on the methods, so these are chosen at random.
 fn World.any_decisions(edit self) -> List<Decision> {
-  var decisions = plan.decide(@heap.memory)
+  var decisions = plan.decide_afresh(@heap)
   for edit decision in decisions {
     decision.method = if @rng.chance(0.5) { :trace_here } else { :send_back }
   }

@@ -1,6 +1,7 @@
 // The memory of all the machines, and the paging between them while the workload runs.
 import ./cache { Cache, Capacity }
 import ./layout { Address, Layout, max_heap_words }
+import ./page_size { PageSize }
 import ./spec/graph { Graph }
 import ./view { View }
 
@@ -12,7 +13,8 @@ pub type Memory {
   // Each server's words. Its copy of a page is stale while the cache's is modified.
   pub servers: List<List<u64>> = [],
 
-  // How far into each large page anything has been stored. A page that's missing has had nothing.
+  // How far into each page anything has been stored, if its size calls for that. A page that's
+  // missing has had nothing.
   pub readonly extents: List<u32> = [],
 }
 
@@ -82,22 +84,20 @@ pub fn Memory.new(layout: Layout, cache_pages: Capacity) -> Memory {
   Memory { layout, cache: Cache.new(layout, cache_pages) }
 }
 
+fn Memory.has_extents(self) -> Bool { PageSize.of(@layout).has_extent }
+
 // Returns how many of the page's first words may be other than zero.
 pub fn Memory.extent(self, page: Size) -> Size {
-  if @layout.has_small_pages() { @layout.page_words() } else { @extents.get(page) else 0 }
+  if @has_extents() { @extents.get(page) else 0 } else { @layout.page_words() }
 }
 
 fn Memory.set_extent(edit self, page: Size, extent: Size) {
   claim every other: Size {
     @extent(other)
-      == if other == page and not @layout.has_small_pages() {
-        extent
-      } else {
-        (old self).extent(other)
-      }
+      == if other == page and @has_extents() { extent } else { (old self).extent(other) }
   }
 
-  if @layout.has_small_pages() { return }
+  if not @has_extents() { return }
   @extents.grow_to(page + 1, 0)
   @extents[page] = u32(extent)
 }

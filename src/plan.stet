@@ -29,18 +29,12 @@ pub spec fn Decision.is_cheapest(self) -> Bool {
   every other: Method { @estimate.of(@method) <= @estimate.of(other) }
 }
 
-// A page that has no census yet is counted now.
-pub fn decide(memory: Memory, censuses: Censuses = Censuses.new()) -> List<Decision> {
+pub fn decide(memory: Memory, censuses: Censuses) -> List<Decision> {
   claim result.map(decision => decision.page) == memory.cache.modified_pages()
   claim every decision in result { decision.is_cheapest() }
 
   memory.cache.modified_pages().map(page => {
-    estimate = if censuses.get(page) is some(census) {
-      estimate_page(memory, page, census)
-    } else {
-      estimate_page(memory, page, Census.of(memory, page))
-    }
-
+    estimate = censuses.consult(memory, page, census => estimate_page(memory, page, census))
     Decision { page, estimate, method: cheaper(estimate) }
   })
 }

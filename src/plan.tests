@@ -6,13 +6,16 @@ import ./layout { Layout }
 // Pages have 512 words, and pages 0 and 1 are on the first of two servers.
 const two_servers = Layout { servers: 2, page_shift: 9, stripe_shift: 10 }
 
+// Counts each page again, whatever censuses the heap has stored.
+pub fn decide_afresh(heap: ObjectHeap) -> List<Decision> { decide(heap.memory, Censuses.new()) }
+
 // Returns a decision to use this method for each modified page, whatever its estimates are.
 pub fn force_method(heap: ObjectHeap, method: Method) -> List<Decision> {
-  decide(heap.memory).map(decision => Decision { ..decision, method })
+  decide_afresh(heap).map(decision => Decision { ..decision, method })
 }
 
 fn methods(heap: ObjectHeap) -> List<(Int, Method)> {
-  decide(heap.memory).map(decision => (decision.page, decision.method))
+  decide_afresh(heap).map(decision => (decision.page, decision.method))
 }
 
 fn first_crossings(heap: ObjectHeap) -> Crossings {
@@ -52,8 +55,8 @@ test "an estimate, worked by hand" {
   expect first_crossings(heap) == Crossings { entries: 2, to_home: 1, to_others: 1 }
 
   // The two changes take 19 bits each, and 1 and 2 bits for their positions.
-  expect decide(heap.memory)[0].estimate == Estimate { trace_here: 4 + 6, send_back: 4 + 6 }
-  expect decide(heap.memory)[0].method == :send_back
+  expect decide_afresh(heap)[0].estimate == Estimate { trace_here: 4 + 6, send_back: 4 + 6 }
+  expect decide_afresh(heap)[0].method == :send_back
 }
 
 test "a cycle within a page still has to be entered" {
@@ -96,7 +99,7 @@ fn estimated_and_real(entries: Size, exits: Size, written: Size) -> (Estimate, E
   if_clean = body_bytes(heap, root.address, :send_back)
 
   heap.write(first, 0, 8 * written)
-  [decision] = decide(heap.memory) else panic("one page is modified")
+  [decision] = decide_afresh(heap) else panic("one page is modified")
   real = Estimate {
     trace_here: body_bytes(heap, root.address, :trace_here) - if_clean,
     send_back: body_bytes(heap, root.address, :send_back) - if_clean,

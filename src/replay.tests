@@ -339,7 +339,7 @@ test "on a historian, each page's estimates foretell what the other method would
   shape = Layout { servers: each(1, 4), page_shift: 9, stripe_shift: 11 }
   var played = Replay.new(shape, 48, Settings {})
   played.play_historian(200, (edit replay) => {
-    decisions = plan.decide(replay.heap.memory)
+    decisions = plan.decide_afresh(replay.heap)
     chosen_bytes = replay.traffic_with(decisions).body_bytes
     for at, decision in decisions {
       var switched = copy decisions
