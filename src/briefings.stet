@@ -189,7 +189,7 @@ fn add(
   spec shape = pause.graph.layout
   proved require identical(cache, pause.cache), cache.layout == shape
   proved require every address: Address {
-    if cache.word(address) is some(word) { word == pause.graph.word(address) }
+    if cache.changed_word(address) is some(word) { word == pause.graph.word(address) }
   }
 
   proved require every address: Address {

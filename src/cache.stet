@@ -63,7 +63,7 @@ pub type Cache {
   }
 
 // Whether the main computer's copy of the word may differ from its server's.
-pub spec fn Cache.has_changed(self, address: Address) -> Bool { @word(address) is not none }
+pub spec fn Cache.has_changed(self, address: Address) -> Bool { @changed_word(address) is not none }
 
 pub spec fn Cache.has_same_words(self, other: Cache) -> Bool {
   @layout == other.layout and @words == other.words and @frame_of_page == other.frame_of_page
@@ -100,7 +100,7 @@ fn Cache.start_of(self, page: Size) -> Size {
 }
 
 // Returns the main computer's copy of a word, if it has changed it.
-pub fn Cache.word(self, address: Address) -> u64? {
+pub fn Cache.changed_word(self, address: Address) -> u64? {
   offset = try @offset_of(address)
   if @changed.has(offset) { @words[offset] } else { none }
 }
@@ -109,7 +109,9 @@ pub fn Cache.word(self, address: Address) -> u64? {
 pub fn Cache.view(self, address: Address, at_home: [u64]) -> View {
   require @layout.within_page(address) + at_home.size == @layout.page_words()
   claim result.size() == at_home.size
-  claim every at, word in at_home { result.word_or_zero(at) == (@word(address + at) else word) }
+  claim every at, word in at_home {
+    result.word_or_zero(at) == (@changed_word(address + at) else word)
+  }
 
   start = @offset_of(address) else panic("the page is in the cache")
   end = start + at_home.size
@@ -129,12 +131,12 @@ pub fn Cache.store(edit self, address: Address, words: [u64], at_home: [u64]) {
     at_home.size == words.size
   claim @layout == old @layout
   claim every each: Address {
-    @word(each)
+    @changed_word(each)
       == if words.get(each - address) is some(word)
-          and word != ((old self).word(each) else at_home[each - address]) {
+          and word != ((old self).changed_word(each) else at_home[each - address]) {
             some(word)
           } else {
-            (old self).word(each)
+            (old self).changed_word(each)
           }
   } by {
     a_run_stays_whole_in_the_cache(old self, address, each)
@@ -231,7 +233,8 @@ pub fn Cache.modified_pages(self) -> List<Size> {
 // Whether these are changes of the page, and have all of those among its first `count` words.
 spec fn lists_changes(cache: Cache, page: Size, count: Int, changes: [Change]) -> Bool {
   (every change in changes {
-    cache.layout.page_of(change.address) == page and cache.word(change.address) == change.word
+    cache.layout.page_of(change.address) == page
+      and cache.changed_word(change.address) == change.word
   })
     and every address: Address {
       if cache.layout.page_of(address) == page
@@ -245,7 +248,7 @@ spec fn lists_changes(cache: Cache, page: Size, count: Int, changes: [Change]) -
 // Returns the words that the page's server hasn't seen, in ascending order.
 pub fn Cache.changes(self, page: Size) -> List<Change> {
   claim every change in result {
-    @layout.page_of(change.address) == page and @word(change.address) == change.word
+    @layout.page_of(change.address) == page and @changed_word(change.address) == change.word
   }
 
   claim every address: Address {
@@ -281,7 +284,7 @@ pub fn Cache.next_changes(self, page: Size, from: Size) -> (Size, [u64])? {
     at = @layout.within_page(address)
     if @layout.page_of(address) == page and at >= from {
       if result is some((first, words)) {
-        at >= first + words.size or @word(address) == words.get(at - first)
+        at >= first + words.size or @changed_word(address) == words.get(at - first)
       } else {
         not @has_changed(address)
       }
@@ -319,7 +322,8 @@ pub fn Cache.discard(edit self, page: Size) {
   }
 
   claim every address: Address {
-    @word(address) == if @layout.page_of(address) == page { none } else { (old self).word(address) }
+    @changed_word(address)
+      == if @layout.page_of(address) == page { none } else { (old self).changed_word(address) }
   }
 
   frame = @frame_of(page) else return
@@ -354,7 +358,7 @@ pub fn Cache.admit(edit self, page: Size) {
   claim @layout == old @layout, @has(page)
 
   // Only a page with no changes may be dropped.
-  claim every address: Address { @word(address) == (old self).word(address) }
+  claim every address: Address { @changed_word(address) == (old self).changed_word(address) }
 
   frame = if @has_room() { @first_empty } else { @hand }
   if not @has_room() {

@@ -26,7 +26,7 @@ pub spec fn Memory.word_at_home(self, address: Address) -> u64 {
 
 // The newest data.
 pub spec fn Memory.word(self, address: Address) -> u64 {
-  @cache.word(address) else @word_at_home(address)
+  @cache.changed_word(address) else @word_at_home(address)
 }
 
 pub spec fn Memory.graph(self, roots: [Address]) -> Graph {
@@ -127,7 +127,7 @@ pub fn Memory.load(edit self, address: Address) -> u64 {
   claim if (old self).is_within_extents() { result == (old self).word(address) }
 
   @bring_in(address)
-  if @cache.word(address) is some(word) { return word }
+  if @cache.changed_word(address) is some(word) { return word }
   (home, offset) = @place_at_home(address)
   @servers[home][offset]
 }

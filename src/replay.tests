@@ -191,7 +191,7 @@ fn Replay.fields_of(self, name: Str) -> List<u64> {
   List
     .filled_by(object.words(shape), at => object.address + at)
     .filter(address => address != object.address and shape.within_page(address) != 0)
-    .map(address => match memory.cache.word(address) {
+    .map(address => match memory.cache.changed_word(address) {
       some(word) => word
       none => memory.servers[shape.home(address)][shape.offset_at_home(address)]
     })

@@ -16,7 +16,8 @@ pub spec fn Pause.is_sound(self) -> Bool {
   @cache.layout == @graph.layout and every address: Address {
     if @is_kept(address) {
       @cache.offset_of(address) is not none
-        and (not @cache.has_changed(address) or @cache.word(address) == @graph.word(address))
+        and (not @cache.has_changed(address)
+          or @cache.changed_word(address) == @graph.word(address))
     }
   }
 }
@@ -25,7 +26,7 @@ pub spec fn Pause.is_sound(self) -> Bool {
 pub spec fn Pause.is_kept_in(self, cache: Cache) -> Bool {
   opaque
   every address: Address {
-    if @is_kept(address) { cache.word(address) == @cache.word(address) }
+    if @is_kept(address) { cache.changed_word(address) == @cache.changed_word(address) }
   }
 }
 
