@@ -6,8 +6,8 @@ part proofs/cache
 
 import ./flags { Flags }
 import ./layout { Address, Layout }
+import ./price { Price }
 import ./view { View }
-import ./wire
 
 pub type Capacity = Int where it >= 1
 
@@ -18,8 +18,7 @@ type Frame {
   page: Size?,
   was_used: Bool = true,
   is_modified: Bool = false,
-  changes_end: u32 = 0,  // Where in the page the last change ends.
-  change_bits: u32 = 0,  // A running total, so that no pause has to go over the changes for it.
+  price: Price = Price.new(),
 }
 
 pub type Cache {
@@ -65,8 +64,12 @@ pub type Cache {
 // Whether the main computer's copy of the word may differ from its server's.
 pub spec fn Cache.has_changed(self, address: Address) -> Bool { @changed_word(address) is not none }
 
+spec fn Cache.has_same_pages(self, other: Cache) -> Bool {
+  @layout == other.layout and @frame_of_page == other.frame_of_page
+}
+
 pub spec fn Cache.has_same_words(self, other: Cache) -> Bool {
-  @layout == other.layout and @words == other.words and @frame_of_page == other.frame_of_page
+  @has_same_pages(other) and @words == other.words
 }
 
 pub spec fn Cache.has_same_changes(self, other: Cache) -> Bool {
@@ -100,8 +103,9 @@ fn Cache.start_of(self, page: Size) -> Size {
 }
 
 // Returns the main computer's copy of a word, if it has changed it.
-pub fn Cache.changed_word(self, address: Address) -> u64? {
-  offset = try @offset_of(address)
+pub fn Cache.changed_word(self, address: Address) -> u64? { @changed_at(try @offset_of(address)) }
+
+fn Cache.changed_at(self, offset: Size) -> u64? {
   if @changed.has(offset) { @words[offset] } else { none }
 }
 
@@ -143,48 +147,46 @@ pub fn Cache.store(edit self, address: Address, words: [u64], at_home: [u64]) {
   }
 
   start = @offset_of(address) else panic("the page is in the cache")
-  edit frame = @frames[@layout.page_of(start)]
 
   // A new object's words all differ, and follow the page's other changes. This is only for speed.
-  within = @layout.within_page(address)
-  if within >= frame.changes_end and are_all_new(words, at_home) {
-    gaps = added_gap_bits(@layout, @changed, frame, start) + (words.size - 1) * wire.gap_bits(0)
-    frame.change_bits = u32(frame.change_bits + gaps + words.sum(word => wire.word_bits(word)))
-    frame.changes_end = u32(within + words.size)
-    frame.is_modified = true
-    @words[start..start + words.size].copy_from(words)
-    @changed.set(start, start + words.size)
-    return
+  changes_end = @frames[@layout.page_of(start)].price.end
+  if @layout.within_page(address) >= changes_end and are_all_new(words, at_home) {
+    return @put(start, words)
   }
 
   for at, word in words {
-    invariant frame.page == (old @frames)[@layout.page_of(start)].page
+    invariant @has_same_pages(old self)
     invariant every each: Size {
-      was: u64? = if (old @changed).has(each) { (old @words)[each] } else { none }
-      if 0 <= each - start < at and words[each - start] != (was else at_home[each - start]) {
-        @changed.has(each) and @words[each] == words[each - start] and frame.is_modified
-      } else {
-        @changed.has(each) == (old @changed).has(each)
-          and @words.get(each) == (old @words).get(each)
-      }
+      was = (old self).changed_at(each)
+      is_put = 0 <= each - start < at and words[each - start] != (was else at_home[each - start])
+      @changed_at(each) == if is_put { some(words[each - start]) } else { was }
     }
 
-    offset = start + at
-    was_changed = @changed.has(offset)
-    had = if was_changed { @words[offset] } else { at_home[at] }
-    if word == had { continue }
-    bits = if was_changed {
-      -wire.word_bits(had)
-    } else {
-      added_gap_bits(@layout, @changed, frame, offset)
-    }
-
-    frame.change_bits = u32(frame.change_bits + bits + wire.word_bits(word))
-    frame.changes_end = max(frame.changes_end, u32(@layout.within_page(offset) + 1))
-    frame.is_modified = true
-    @words[offset] = word
-    @changed.set(offset, offset + 1)
+    if word != (@changed_at(start + at) else at_home[at]) { @put(start + at, [word]) }
   }
+}
+
+// Records changes from the offset on. If there's more than one word, none may have changed before.
+inline fn Cache.put(edit self, start: Size, words: [u64]) {
+  proved require @is_on_a_page(start),
+    @layout.within_page(start) + words.size <= @layout.page_words()
+  claim @has_same_pages(old self)
+  claim every each: Size {
+    @changed_at(each) == (words.get(each - start) else (old self).changed_at(each))
+  }
+
+  replaced = @changed_at(start)
+  edit frame = @frames[@layout.page_of(start)]
+  if replaced is some(word) {
+    frame.price.remove_word(word)
+  } else {
+    frame.price.add_positions(@layout, @changed, start, words.size)
+  }
+
+  frame.price.add_words(words)
+  frame.is_modified = true
+  @words[start..start + words.size].copy_from(words)
+  @changed.set(start, start + words.size)
 }
 
 fn are_all_new(words: [u64], at_home: [u64]) -> Bool {
@@ -197,27 +199,9 @@ fn are_all_new(words: [u64], at_home: [u64]) -> Bool {
   not words.is_empty()
 }
 
-// Returns what a change at the offset adds to the code for the positions of its frame's changes.
-// That has the gap before each one, and the first counts as having none.
-inline fn added_gap_bits(layout: Layout, changed: Flags, frame: Frame, offset: Size) -> Int {
-  start = offset - layout.within_page(offset)
-  end = start + frame.changes_end
-  if offset >= end {
-    return gap_bits(if end > start { end - 1 } else { none }, offset)
-  }
-
-  before = changed.last_in(start, offset)
-  after = changed.first_in(offset, end) else panic("the last change comes later")
-  gap_bits(before, offset) + gap_bits(offset, after) - gap_bits(before, after)
-}
-
-fn gap_bits(before: Size?, offset: Size) -> Int {
-  wire.gap_bits(if before is some(earlier) { u32(offset - earlier - 1) } else { 0 })
-}
-
 // Returns about how many bits a briefing would take for the page's changes.
 pub fn Cache.change_bits(self, page: Size) -> Size {
-  @frames[@layout.page_of(@start_of(page))].change_bits
+  @frames[@layout.page_of(@start_of(page))].price.bits
 }
 
 // Returns them in ascending order.
