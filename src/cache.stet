@@ -1,63 +1,43 @@
 // The pages that the main computer has, and the words of them that it has changed.
 //
 // A page's other words are the same as its server's, and aren't stored a second time. So it takes
-// no longer to bring a huge page in than a small one.
+// no longer to bring a huge page in than a small one. frames.stet chooses which page to evict,
+// and price.stet says what a page's changes would cost to send.
 part proofs/cache
 
 import ./flags { Flags }
+import ./frames { Capacity, Frames }
 import ./layout { Address, Layout }
 import ./price { Price }
 import ./view { View }
 
-pub type Capacity = Int where it >= 1
-
 pub data Change { address: Address, word: u64 }
 
-// A frame is empty once its page has been discarded.
-type Frame {
-  page: Size?,
-  was_used: Bool = true,
-  is_modified: Bool = false,
-  price: Price = Price.new(),
-}
+// What a frame's changes come to.
+type Summary { is_modified: Bool = false, price: Price = Price.new() }
 
 pub type Cache {
   pub readonly layout: Layout,
-  capacity: Capacity,
-  frames: List<Frame> = [],
-  frame_of_page: List<u32?> = [],
-  hand: Size = 0,         // The next frame that the clock algorithm will consider evicting.
-  first_empty: Size = 0,  // The first frame that has no page, or else the number of frames.
+  frames: Frames,
+  summaries: List<Summary> = [],
 
   // The frames' words, one after another. An offset is a position in both of these, and its word
   // means nothing unless its flag is set.
   words: List<u64> = [],
   changed: Flags = Flags.new(),
 }
-  claim @words.size == @frames.size * @layout.page_words(), @changed.bytes.size == @words.size
+  claim @summaries.size == @frames.count()
+  claim @words.size == @summaries.size * @layout.page_words(), @changed.bytes.size == @words.size
 
-  // Pages and frames are paired off.
-  claim every page, found in @frame_of_page {
-    if found is some(frame) { frame < @frames.size and @frames[frame].page == page }
-  }
-
-  claim every at, frame in @frames {
-    if frame.page is some(page) {
-      page < @frame_of_page.size and @frame_of_page[page] is some(found) and found == at
-    } else {
-      not frame.is_modified
-    }
-  }
-
-  claim @first_empty <= @frames.size <= @capacity
-  claim every at, frame in @frames {
-    if at <= @first_empty { (frame.page is none) == (at == @first_empty) }
+  // An empty frame isn't modified.
+  claim every frame, summary in @summaries {
+    if summary.is_modified { @frames.page_in(frame) is not none }
   }
 
   // A changed word is always on a modified page.
   claim every offset: Size {
     if @changed.has(offset) {
-      @frames.get(@layout.page_of(offset)) is some(frame) and frame.is_modified
+      @summaries.get(@layout.page_of(offset)) is some(summary) and summary.is_modified
     }
   }
 
@@ -65,7 +45,7 @@ pub type Cache {
 pub spec fn Cache.has_changed(self, address: Address) -> Bool { @changed_word(address) is not none }
 
 spec fn Cache.has_same_pages(self, other: Cache) -> Bool {
-  @layout == other.layout and @frame_of_page == other.frame_of_page
+  @layout == other.layout and @frames.has_same_pages(other.frames)
 }
 
 pub spec fn Cache.has_same_words(self, other: Cache) -> Bool {
@@ -77,24 +57,24 @@ pub spec fn Cache.has_same_changes(self, other: Cache) -> Bool {
 }
 
 pub spec fn Cache.is_on_a_page(self, offset: Size) -> Bool {
-  @frames.get(@layout.page_of(offset)) is some(frame) and frame.page is not none
+  @frames.page_in(@layout.page_of(offset)) is not none
 }
 
-pub fn Cache.new(layout: Layout, capacity: Capacity) -> Cache { Cache { layout, capacity } }
+pub fn Cache.new(layout: Layout, capacity: Capacity) -> Cache {
+  Cache { layout, frames: Frames.new(capacity) }
+}
 
-fn Cache.frame_of(self, page: Size) -> Size? { Int(try try @frame_of_page.get(page)) }
-
-pub fn Cache.has(self, page: Size) -> Bool { @frame_of(page) is not none }
+pub fn Cache.has(self, page: Size) -> Bool { @frames.frame_of(page) is not none }
 
 pub fn Cache.is_modified(self, page: Size) -> Bool {
-  @frame_of(page) is some(frame) and @frames[frame].is_modified
+  @frames.frame_of(page) is some(frame) and @summaries[frame].is_modified
 }
 
 // Returns none if the address's page isn't here.
 pub fn Cache.offset_of(self, address: Address) -> Size? {
   claim if result is some(offset) { offset < @words.size and @is_on_a_page(offset) }
 
-  frame = try @frame_of(@layout.page_of(address))
+  frame = try @frames.frame_of(@layout.page_of(address))
   @layout.page_start(frame) + @layout.within_page(address)
 }
 
@@ -125,7 +105,7 @@ pub fn Cache.view(self, address: Address, at_home: [u64]) -> View {
 pub fn Cache.note_use(edit self, offset: Size) {
   claim @has_same_changes(old self)
 
-  @frames[@layout.page_of(offset)].was_used = true
+  @frames.note_use(@layout.page_of(offset))
 }
 
 // Stores the words from the address on, in one page. `at_home` has the server's copy of them.
@@ -149,7 +129,7 @@ pub fn Cache.store(edit self, address: Address, words: [u64], at_home: [u64]) {
   start = @offset_of(address) else panic("the page is in the cache")
 
   // A new object's words all differ, and follow the page's other changes. This is only for speed.
-  changes_end = @frames[@layout.page_of(start)].price.end
+  changes_end = @summaries[@layout.page_of(start)].price.end
   if @layout.within_page(address) >= changes_end and are_all_new(words, at_home) {
     return @put(start, words)
   }
@@ -176,15 +156,15 @@ inline fn Cache.put(edit self, start: Size, words: [u64]) {
   }
 
   replaced = @changed_at(start)
-  edit frame = @frames[@layout.page_of(start)]
+  edit summary = @summaries[@layout.page_of(start)]
   if replaced is some(word) {
-    frame.price.remove_word(word)
+    summary.price.remove_word(word)
   } else {
-    frame.price.add_positions(@layout, @changed, start, words.size)
+    summary.price.add_positions(@layout, @changed, start, words.size)
   }
 
-  frame.price.add_words(words)
-  frame.is_modified = true
+  summary.price.add_words(words)
+  summary.is_modified = true
   @words[start..start + words.size].copy_from(words)
   @changed.set(start, start + words.size)
 }
@@ -201,17 +181,26 @@ fn are_all_new(words: [u64], at_home: [u64]) -> Bool {
 
 // Returns about how many bits a briefing would take for the page's changes.
 pub fn Cache.change_bits(self, page: Size) -> Size {
-  @frames[@layout.page_of(@start_of(page))].price.bits
+  @summaries[@layout.page_of(@start_of(page))].price.bits
 }
 
 // Returns them in ascending order.
 pub fn Cache.modified_pages(self) -> List<Size> {
   claim every page: Size { result.count_of(page) == Int(@is_modified(page)) }
 
-  @frames
-    .filter(frame => frame.is_modified)
-    .map(frame => frame.page else panic("an empty frame isn't modified"))
-    .sorted()
+  var pages = List<Size>()
+  for frame, summary in @summaries {
+    invariant every page: Size {
+      pages.count_of(page)
+        == Int(@is_modified(page) and @frames.frame_of(page) is some(at) and at < frame)
+    }
+
+    if summary.is_modified {
+      pages.push(@frames.page_in(frame) else panic("an empty frame isn't modified"))
+    }
+  }
+
+  pages.sorted()
 }
 
 // Whether these are changes of the page, and have all of those among its first `count` words.
@@ -293,8 +282,7 @@ pub fn Cache.mark_clean(edit self, page: Size) {
 
   start = @start_of(page)
   @changed.clear(start, start + @layout.page_words())
-  edit frame = @frames[@layout.page_of(start)]
-  frame = Frame { page: frame.page, was_used: frame.was_used }
+  @summaries[@layout.page_of(start)] = Summary {}
 }
 
 // Drops the page, if it's here, along with any changes to it. The next pages to come take its room.
@@ -310,31 +298,16 @@ pub fn Cache.discard(edit self, page: Size) {
       == if @layout.page_of(address) == page { none } else { (old self).changed_word(address) }
   }
 
-  frame = @frame_of(page) else return
+  if not @has(page) { return }
   @mark_clean(page)
-  @frame_of_page[page] = none
-  @frames[frame].page = none
-  @first_empty = min(@first_empty, frame)
+  @frames.discard(page)
 }
-
-fn Cache.has_room(self) -> Bool { @first_empty < @capacity }
 
 // Returns the page that the next `admit` will replace, or none if there's still room.
 pub fn Cache.choose_victim(edit self) -> Size? {
   claim @has_same_changes(old self)
 
-  // Nothing is evicted while there's room, such as a discarded page's.
-  claim (result is none)
-    == (@frames.size < @capacity or any frame in @frames { frame.page is none })
-
-  prove if @first_empty < @frames.size { @frames[@first_empty].page is none }
-  if @has_room() { return none }
-  while @frames[@hand].was_used {
-    @frames[@hand].was_used = false
-    @hand = (@hand + 1) % @frames.size
-  }
-
-  @frames[@hand].page
+  @frames.choose_victim()
 }
 
 pub fn Cache.admit(edit self, page: Size) {
@@ -344,26 +317,12 @@ pub fn Cache.admit(edit self, page: Size) {
   // Only a page with no changes may be dropped.
   claim every address: Address { @changed_word(address) == (old self).changed_word(address) }
 
-  frame = if @has_room() { @first_empty } else { @hand }
-  if not @has_room() {
-    if @frames[frame].is_modified {
-      panic("a modified page is written back before it's replaced")
-    }
-
-    victim = @frames[frame].page else panic("a full cache has a page in each frame")
-    @frame_of_page[victim] = none
-    @hand = (@hand + 1) % @frames.size
-  }
-
-  @frame_of_page.grow_to(page + 1, none)
-  @frame_of_page[page] = u32(frame)
-  if frame == @frames.size {
-    @frames.push(Frame { page })
+  frame = @frames.admit(page)
+  if frame == @summaries.size {
+    @summaries.push(Summary {})
     @words.grow_by(@layout.page_words(), 0)
     @changed.grow_by(@layout.page_words())
-  } else {
-    @frames[frame] = Frame { page }
+  } else if @summaries[frame].is_modified {
+    panic("a modified page is written back before it's replaced")
   }
-
-  while @first_empty < @frames.size and @frames[@first_empty].page is not none { @first_empty += 1 }
 }

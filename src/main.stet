@@ -2,7 +2,7 @@
 import cli
 import io
 import system
-import ./cache { Capacity }
+import ./frames { Capacity }
 import ./historian
 import ./layout { Layout, ServerCount, word_bytes }
 import ./network { BatchSize, Delay, Settings }

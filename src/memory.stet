@@ -1,5 +1,6 @@
 // The memory of all the machines, and the paging between them while the workload runs.
-import ./cache { Cache, Capacity }
+import ./cache { Cache }
+import ./frames { Capacity }
 import ./layout { Address, Layout, max_heap_words }
 import ./page_size { PageSize }
 import ./spec/graph { Graph }

@@ -3,9 +3,9 @@ part proofs/objects
 
 import bitset { BitSet }
 import splitmix
-import ./cache { Capacity }
 import ./cell { Header }
 import ./census { Censuses }
+import ./frames { Capacity }
 import ./layout { Address, Layout, a_run_stays_whole_at_home, max_heap_words, word_bytes }
 import ./memory { Memory }
 import ./space { Space }

@@ -1,6 +1,6 @@
 // Plays a workload's steps on the heap, and collects at each pause.
 import bitset { BitSet }
-import ./cache { Capacity }
+import ./frames { Capacity }
 import ./layout { Address, Layout, word_bytes }
 import ./marking { Marking }
 import ./memory { Memory }
