@@ -7,6 +7,7 @@
 //   needn't count them again (census.stet).
 import ./layout { Layout }
 
+// A census is also dropped early if many of its page's links change.
 pub type CensusLife = not_stored | while_modified | until_freed
 
 // A census would take too much memory beside a tiny page. Small pages are many, and each is quick
