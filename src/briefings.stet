@@ -1,5 +1,8 @@
 // Carries out the plan: tells each server which of its pages are stale, and brings the rest up to
 // date.
+//
+// A modified page that isn't sent back is *stale* for the whole pause: its server's copy stays out
+// of date, so the main computer traces it. The reports count these pages as "traced here".
 part proofs/briefings
 
 import bitset { BitSet }
@@ -17,22 +20,22 @@ spec fn has_decided(decisions: [Decision], page: Int, method: Method) -> Bool {
   any decision in decisions { decision.page == page and decision.method == method }
 }
 
-pub fn kept_pages(decisions: [Decision]) -> BitSet {
+pub fn stale_pages(decisions: [Decision]) -> BitSet {
   claim every page: Size {
     result.has(page) == has_decided(decisions, page, :trace_here)
   }
 
-  kept = decisions.filter(decision => decision.method is :trace_here)
-  BitSet.of(kept.map(decision => decision.page))
+  chosen = decisions.filter(decision => decision.method is :trace_here)
+  BitSet.of(chosen.map(decision => decision.page))
 }
 
-// Whether the decisions keep the pause's kept pages, and send back all the other modified ones.
+// Whether the decisions trace the pause's stale pages here, and send back all other modified ones.
 pub spec fn is_plan_of(pause: Pause, decisions: [Decision]) -> Bool {
   every page: Size {
-    has_decided(decisions, page, :trace_here) == pause.kept_pages.has(page)
-      and (pause.cache.is_modified(page) or not pause.kept_pages.has(page))
+    has_decided(decisions, page, :trace_here) == pause.stale_pages.has(page)
+      and (pause.cache.is_modified(page) or not pause.stale_pages.has(page))
       and has_decided(decisions, page, :send_back)
-        == (pause.cache.is_modified(page) and not pause.kept_pages.has(page))
+        == (pause.cache.is_modified(page) and not pause.stale_pages.has(page))
   }
 }
 
@@ -51,11 +54,11 @@ pub spec fn has_begun(pause: Pause, before: Memory, memory: Memory, roots: [Addr
     and memory.extents == before.extents
 }
 
-// Whether only the kept pages still have changes, and all the others were on one of these servers.
+// Whether only the stale pages still have changes, and all the others were on one of these servers.
 pub spec fn is_cleaned(pause: Pause, cache: Cache, servers: Int) -> Bool {
   cache.has_same_words(pause.cache) and every address: Address {
     was_changed = pause.cache.has_changed(address)
-    cache.has_changed(address) == (was_changed and pause.is_kept(address))
+    cache.has_changed(address) == (was_changed and pause.is_stale(address))
       and (not was_changed or pause.graph.layout.home(address) < servers)
   }
 }
@@ -63,7 +66,7 @@ pub spec fn is_cleaned(pause: Pause, cache: Cache, servers: Int) -> Bool {
 // Whether each page is traced on the main computer, and stays modified, just if that was decided.
 pub spec fn are_carried_out(decisions: [Decision], pause: Pause, cache: Cache) -> Bool {
   every decision in decisions {
-    pause.kept_pages.has(decision.page) == (decision.method is :trace_here)
+    pause.stale_pages.has(decision.page) == (decision.method is :trace_here)
       and cache.is_modified(decision.page) == (decision.method is :trace_here)
   }
 }

@@ -19,7 +19,7 @@ import ./spec/scene { Scene, is_briefing_for }
 pub type Marking {
   layout: Layout,
   pub readonly pause: ProofOnly<Pause>,
-  pub readonly kept_pages: BitSet,  // The modified pages that the main computer traces.
+  pub readonly stale_pages: BitSet,  // These are the main computer's to trace.
   pub readonly main_marker: Marker,
   pub readonly servers: List<Server>,
   rota: Rota,
@@ -27,7 +27,7 @@ pub type Marking {
   pub readonly links_sent: Int = 0,
   pub readonly briefing_bytes: Int = 0,
 }
-  claim @layout == @pause.graph.layout, identical(@kept_pages, @pause.kept_pages)
+  claim @layout == @pause.graph.layout, identical(@stale_pages, @pause.stale_pages)
   claim Scene { pause: @pause, main: @main_marker, servers: @servers, mail: [] }.is_shared_out()
 
 // `unread` has the messages that have arrived in this round, and that nobody has looked at yet.
@@ -39,7 +39,7 @@ spec fn Marking.scene(self, unread: [Envelope]) -> Scene {
 pub spec fn Marking.fits(self, memory: Memory) -> Bool {
   memory.layout == @layout
     and memory.cache.has_same_words(@pause.cache)
-    and @pause.is_kept_in(memory.cache)
+    and @pause.has_stale_changes_in(memory.cache)
     and memory.servers.size == @servers.size
     and every number, server in @servers { server.may_hold(memory.servers[number]) }
 }
@@ -140,15 +140,15 @@ fn start(
   claim result.is_between_rounds(memory)
 
   layout = memory.layout
-  kept_pages = briefings.kept_pages(decisions)
+  stale_pages = briefings.stale_pages(decisions)
   pause: ProofOnly<Pause> =
-    proof_only(Pause { graph: memory.graph(roots), cache: memory.cache, kept_pages })
+    proof_only(Pause { graph: memory.graph(roots), cache: memory.cache, stale_pages })
   proof briefings.the_plan_is_sound(pause, memory, roots, decisions)
   proof the_main_computer_has_whole_pages(pause)
   var marking = Marking {
     layout,
     pause,
-    kept_pages,
+    stale_pages,
     main_marker: Marker.new(layout, proof_only(pause.main_share())),
     servers: List.filled_by(memory.servers.size, number => Server.new(layout, number, pause)),
     rota: Rota.new(memory.servers.size),
@@ -225,15 +225,15 @@ fn Marking.trace_on_main(edit self, memory: Memory) -> List<u32> {
   claim identical(self, Marking { ..old self, main_marker: @main_marker })
 
   prove every address: Address {
-    if @pause.is_kept(address) and @layout.home(address) < @servers.size {
+    if @pause.is_stale(address) and @layout.home(address) < @servers.size {
       memory.word(address) == @pause.graph.word(address)
     }
   }
 
   @main_marker.trace(
     address => {
-      is_kept = @kept_pages.has(memory.layout.page_of(address))
-      if is_kept { memory.cache.offset_of(address) } else { none }
+      is_stale = @stale_pages.has(memory.layout.page_of(address))
+      if is_stale { memory.cache.offset_of(address) } else { none }
     },
     (address, _) => memory.view(address),
   )
@@ -368,7 +368,7 @@ pub fn Marking.is_marked(self, memory: Memory, address: Address) -> Bool {
   claim if @fits(memory) { result == @has_marked(address) }
   claim never panics
 
-  if @kept_pages.has(@layout.page_of(address)) {
+  if @stale_pages.has(@layout.page_of(address)) {
     memory.cache.offset_of(address) is some(offset) and @main_marker.marks.has(offset)
   } else {
     @servers.get(@layout.home(address)) is some(server)

@@ -82,9 +82,9 @@ fn World.any_settings(edit self) -> Settings {
   }
 }
 
-// Overwrites the servers' stale words with a header that's far too large, so that a scan of one
-// panics. That's all of a page that's kept, and the changed words of one that's sent back.
-fn World.poison_stale_words(edit self, decisions: [Decision]) {
+// Overwrites the servers' old words with a header that's far too large, so that a scan of one
+// panics. That's all of a stale page, and the changed words of one that's sent back.
+fn World.poison_old_words(edit self, decisions: [Decision]) {
   edit memory = @heap.memory
   shape = memory.layout
   for decision in decisions {
@@ -110,9 +110,9 @@ test "the survivors are those of an ordinary trace, pause after pause" (seed: In
     decisions = world.any_decisions()
     settings = world.any_settings()
 
-    // The poison would outlast the pause on a kept page, so it goes in a copy.
+    // The poison would outlast the pause on a stale page, so it goes in a copy.
     var poisoned = copy world
-    poisoned.poison_stale_words(decisions)
+    poisoned.poison_old_words(decisions)
     wary = mark(edit poisoned.heap.memory, roots.addresses, decisions, settings)
     marking = mark(edit world.heap.memory, roots.addresses, decisions, settings)
     expect wary.network.traffic == marking.network.traffic
@@ -130,9 +130,9 @@ test "the survivors are those of an ordinary trace, pause after pause" (seed: In
     marks = marking.main_marker.marks.list().size
       + marking.servers.sum(each => each.marker.marks.list().size)
     expect marks == expected.sum(index => world.objects[index].page_count(shape))
-    expect world.heap.memory.cache.modified_pages() == marking.kept_pages.list()
+    expect world.heap.memory.cache.modified_pages() == marking.stale_pages.list()
 
-    // A sweep finds just the pages that no survivor is on, and reads no stale word to do so.
+    // A sweep finds just the pages that no survivor is on, and reads no old word to do so.
     in_use = world.heap.space.in_use.list()
     live_pages = expected.flat_map(index => world.pages_of(index))
     expect sweeping.judge(wary, poisoned.heap.memory, in_use).dead_pages
@@ -265,15 +265,15 @@ test "in each round, each machine sends just the batches that a slow model does"
   var marking = start(edit world.heap.memory, [0], decisions, settings)
 
   // The main computer's first turn is part of `start`.
-  kept = marking.kept_pages.list()
+  stale = marking.stale_pages.list()
   var senders: List<Sender> = [
-    Sender { machine: :main_computer, own: kept, is_briefed: true, to_visit: [0] },
+    Sender { machine: :main_computer, own: stale, is_briefed: true, to_visit: [0] },
   ]
   _ = senders[0].turn(world, settings.min_batch, 0)
   for number in 0..shape.servers {
     own = List
       .filled_by(60, index => index)
-      .filter(index => index % shape.servers == number and not kept.has(index))
+      .filter(index => index % shape.servers == number and not stale.has(index))
     senders.push(Sender { machine: :server(number), own, is_briefed: false })
   }
 

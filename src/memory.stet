@@ -11,7 +11,7 @@ pub type Memory {
   pub readonly page_count: Size = 0,
   pub cache: Cache,
 
-  // Each server's words. Its copy of a page is stale while the cache's is modified.
+  // Each server's words. Its copy of a page is out of date while the cache's is modified.
   pub servers: List<List<u64>> = [],
 
   // How far into each page anything has been stored, if its size calls for that. A page that's

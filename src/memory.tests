@@ -74,7 +74,7 @@ test "a page's running total of bits is that of its changes" (seed: Int) {
   }
 }
 
-test "a server's copy is stale until the page is evicted" {
+test "a server's copy is out of date until the page is evicted" {
   var memory = small_memory(1)
   memory.store(9, [77])
   expect memory.cache.modified_pages() == [2] and memory.servers[1][1] == 0

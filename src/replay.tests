@@ -179,8 +179,8 @@ fn sweep_bytes(shape: Layout, heap_pages: Int, decisions: [Decision]) -> Int {
   stripe_pages = 1 << (shape.stripe_shift - shape.page_shift)
   homes = List.filled_by(heap_pages, page => page / stripe_pages % shape.servers)
   Set.of(homes).keys().sum(server => {
-    kept = decisions.count(each => each.method is :trace_here and homes[each.page] == server)
-    (64 + 1 + kept.ceil_div(8)) + (64 + homes.count(home => home == server).ceil_div(8))
+    stale = decisions.count(each => each.method is :trace_here and homes[each.page] == server)
+    (64 + 1 + stale.ceil_div(8)) + (64 + homes.count(home => home == server).ceil_div(8))
   })
 }
 

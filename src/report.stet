@@ -8,8 +8,8 @@ import ./replay { Outcome, Sweep }
 pub fn summary(outcome: Outcome, line: Int?) -> Text {
   place = if line is some(number) { "line {number}" } else { "the end" }
   objects = amount(outcome.objects_before, "object")
-  kept = outcome.decisions.count(decision => decision.method is :trace_here)
-  sent_back = outcome.decisions.size - kept
+  traced_here = outcome.decisions.count(decision => decision.method is :trace_here)
+  sent_back = outcome.decisions.size - traced_here
   traffic = outcome.traffic
   links = amount(outcome.links_sent, "link")
   messages = amount(traffic.messages, "message")
@@ -25,7 +25,7 @@ pub fn summary(outcome: Outcome, line: Int?) -> Text {
   """
     pause {outcome.pause_number}, at {place}
       survivors         {outcome.survivors.with_commas()} of {objects}
-      modified pages    {kept.with_commas()} traced here, {sent_back.with_commas()} sent back
+      modified pages    {traced_here.with_commas()} traced here, {sent_back.with_commas()} sent back
       marking           {links} in {messages}, over {amount(outcome.rounds, "round")}{sweep_line}
       traffic           {amount(sent, "byte")}
         links           {(traffic.body_bytes - outcome.briefing_bytes).with_commas()}

@@ -32,15 +32,15 @@ pub type Server {
       @outbox.count_of(address) <= Int(@marker.has_passed_on(address))
     }
 
-  // The pages that a server takes to be stale are just those that the main computer traces.
-  claim if @stale_pages is some(pages) { lists_kept_pages(@pause, @number, pages) }
+  // The pages that a server takes to be stale are just those that are.
+  claim if @stale_pages is some(pages) { lists_stale_pages(@pause, @number, pages) }
 
-spec fn lists_kept_pages(pause: Pause, server: Size, pages: BitSet) -> Bool {
+spec fn lists_stale_pages(pause: Pause, server: Size, pages: BitSet) -> Bool {
   opaque
   layout = pause.graph.layout
   every address: Address {
     if layout.home(address) == server {
-      pages.has(layout.page_at_home(address)) == pause.is_kept(address)
+      pages.has(layout.page_at_home(address)) == pause.is_stale(address)
     }
   }
 }

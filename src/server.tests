@@ -22,7 +22,7 @@ fn Rig.new(loan: Int, min_batch: Int = 1) -> Rig {
 
   // Only proofs look at the pause, so any will do here.
   spec empty = Memory.new(three_servers, 1)
-  spec pause = Pause { graph: empty.graph([]), cache: empty.cache, kept_pages: BitSet.new() }
+  spec pause = Pause { graph: empty.graph([]), cache: empty.cache, stale_pages: BitSet.new() }
   server = Server.new(three_servers, 0, proof_only(pause))
   Rig { server, words, network: Network.new(3, Settings { loan, min_batch }) }
 }

@@ -64,7 +64,7 @@ fn free_among(
   found
 }
 
-// Returns whether each of the server's pages that were traced here has no marks.
+// Returns whether each of the server's stale pages has no marks.
 fn judge_on_main(
   marked: Marking,
   memory: Memory,
@@ -84,7 +84,7 @@ fn judge_on_main(
 
     start = layout.address_of(server, layout.page_start(page))
     proof an_offset_is_at_home(layout, server, layout.page_start(page), start)
-    prove marked.servers[server].is_stale(page) == marked.kept_pages.has(layout.page_of(start))
+    prove marked.servers[server].is_stale(page) == marked.stale_pages.has(layout.page_of(start))
     prove every address: Address {
       if layout.home(address) == server and layout.page_at_home(address) == page {
         layout.page_of(address) == layout.page_of(start)
@@ -93,9 +93,8 @@ fn judge_on_main(
       pages_stay_apart(layout, address, start)
     }
 
-    if marked.kept_pages.has(layout.page_of(start)) {
-      offset =
-        memory.cache.offset_of(start) else panic("a page that was traced here is in the cache")
+    if marked.stale_pages.has(layout.page_of(start)) {
+      offset = memory.cache.offset_of(start) else panic("a stale page is in the cache")
       are_dead.push(not marked_frames.has(layout.page_of(offset)))
     }
   }

@@ -12,7 +12,7 @@ pub proof fn the_plan_is_sound(
   require is_pause_of(pause, memory, roots)
   require every page: Size { pages.count_of(page) == Int(memory.cache.is_modified(page)) }
   require every page: Size {
-    pause.kept_pages.has(page) == has_decided(decisions, page, :trace_here)
+    pause.stale_pages.has(page) == has_decided(decisions, page, :trace_here)
   }
 
   claim pause.is_sound(), is_plan_of(pause, decisions)

@@ -49,7 +49,7 @@ pub proof fn a_page_is_marked_by_its_owner(marked: Marking, address: Address) {
   require shape.home(address) < marked.servers.size
 
   claim marked.has_marked_page(page)
-    == if marked.kept_pages.has(page) {
+    == if marked.stale_pages.has(page) {
       marked.main_marker.has_marked_page(page)
     } else {
       marked.servers[shape.home(address)].marker.has_marked_page(page)
@@ -64,7 +64,7 @@ pub proof fn a_page_is_marked_by_its_owner(marked: Marking, address: Address) {
   prove every other: Address {
     if shape.page_of(other) == page {
       marked.has_marked(other)
-        == if marked.kept_pages.has(page) {
+        == if marked.stale_pages.has(page) {
           marked.main_marker.has_marked(other)
         } else {
           marked.servers[shape.home(address)].marker.has_marked(other)

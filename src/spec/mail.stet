@@ -23,7 +23,7 @@ pub spec fn may_go(layout: Layout, from: Machine, to: Machine, address: Address)
   to != from and (to is :main_computer or to == :server(layout.home(address)))
 }
 
-// A briefing lists exactly the server's kept pages as stale. It has the newest value of every word
+// A briefing lists exactly the server's stale pages. It has the newest value of every word
 // that has changed on the server's other pages, and no wrong value.
 pub spec fn is_full_briefing(
   pause: Pause,
@@ -36,9 +36,9 @@ pub spec fn is_full_briefing(
   layout = pause.graph.layout
   offsets.size == words.size and every address: Address {
     offset = layout.offset_at_home(address)
-    is_sent_back = pause.cache.has_changed(address) and not pause.is_kept(address)
+    is_sent_back = pause.cache.has_changed(address) and not pause.is_stale(address)
     if layout.home(address) == server {
-      stale_pages.has(layout.page_of(offset)) == pause.is_kept(address)
+      stale_pages.has(layout.page_of(offset)) == pause.is_stale(address)
         and (offsets.has(offset) or not is_sent_back)
         and every at in 0..offsets.size {
           if offsets[at] == offset { words[at] == pause.graph.word(address) }

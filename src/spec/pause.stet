@@ -5,16 +5,16 @@ import ../layout { Address, Layout, max_heap_words }
 import ./graph { Graph, Share }
 
 // The graph has the newest data, and the cache is as the workload left it.
-pub spec data Pause { graph: Graph, cache: Cache, kept_pages: BitSet }
+pub spec data Pause { graph: Graph, cache: Cache, stale_pages: BitSet }
 
-pub spec fn Pause.is_kept(self, address: Address) -> Bool {
-  @kept_pages.has(@graph.layout.page_of(address))
+pub spec fn Pause.is_stale(self, address: Address) -> Bool {
+  @stale_pages.has(@graph.layout.page_of(address))
 }
 
-// The cache has each kept page, and its changes there are the graph's data.
+// The cache has each stale page, and its changes there are the graph's data.
 pub spec fn Pause.is_sound(self) -> Bool {
   @cache.layout == @graph.layout and every address: Address {
-    if @is_kept(address) {
+    if @is_stale(address) {
       @cache.offset_of(address) is not none
         and (not @cache.has_changed(address)
           or @cache.changed_word(address) == @graph.word(address))
@@ -22,11 +22,11 @@ pub spec fn Pause.is_sound(self) -> Bool {
   }
 }
 
-// Whether a later cache still has the kept pages' changes.
-pub spec fn Pause.is_kept_in(self, cache: Cache) -> Bool {
+// Whether a later cache still has the stale pages' changes.
+pub spec fn Pause.has_stale_changes_in(self, cache: Cache) -> Bool {
   opaque
   every address: Address {
-    if @is_kept(address) { cache.changed_word(address) == @cache.changed_word(address) }
+    if @is_stale(address) { cache.changed_word(address) == @cache.changed_word(address) }
   }
 }
 
@@ -35,17 +35,17 @@ pub spec fn Pause.main_share(self) -> Share {
 
   claim result.graph == @graph
   claim every address: Address {
-    result.offset_of(address) == if @is_kept(address) { @cache.offset_of(address) } else { none }
+    result.offset_of(address) == if @is_stale(address) { @cache.offset_of(address) } else { none }
   }
 
   offsets = range_list(0, max_heap_words)
-    .map(address => if @is_kept(address) { @cache.offset_of(address) } else { none })
+    .map(address => if @is_stale(address) { @cache.offset_of(address) } else { none })
   Share { graph: @graph, offsets }
 }
 
 pub spec fn Pause.offset_on(self, server: Size, address: Address) -> Size? {
   layout = @graph.layout
-  if layout.home(address) != server or @is_kept(address) { return none }
+  if layout.home(address) != server or @is_stale(address) { return none }
   layout.offset_at_home(address)
 }
 
@@ -60,12 +60,12 @@ pub spec fn Pause.share_of(self, server: Size) -> Share {
 }
 
 // A server's copy of a word may be out of date only if the cache has changed it. Once the server
-// has had its briefing, that's only on the pages that are kept.
+// has had its briefing, that's only on the stale pages.
 pub spec fn Pause.allows(self, server: Size, words: [u64], is_briefed: Bool) -> Bool {
   opaque
   layout = @graph.layout
   every address: Address {
-    may_be_old = @cache.has_changed(address) and (@is_kept(address) or not is_briefed)
+    may_be_old = @cache.has_changed(address) and (@is_stale(address) or not is_briefed)
     if layout.home(address) == server and not may_be_old {
       (words.get(layout.offset_at_home(address)) else 0) == @graph.word(address)
     }

@@ -143,7 +143,7 @@ pub proof fn a_turn_stays_on_track(was: Scene, now: Scene, worker: Machine) {
 
 // The machine that has to scan an address.
 pub spec fn Scene.owner(self, address: Address) -> Machine {
-  if @pause.is_kept(address) { :main_computer } else { :server(@pause.graph.layout.home(address)) }
+  if @pause.is_stale(address) { :main_computer } else { :server(@pause.graph.layout.home(address)) }
 }
 
 pub spec fn Scene.is_marked(self, address: Address) -> Bool {
