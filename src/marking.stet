@@ -126,7 +126,7 @@ pub fn mark(
   marking
 }
 
-// Traces as far as the main computer can, and sends each server its briefing and its first batch.
+// Does all that comes before the first round.
 fn start(
   edit memory: Memory,
   roots: [Address],
@@ -139,42 +139,84 @@ fn start(
   claim briefings.are_carried_out(decisions, result.pause, memory.cache)
   claim result.is_between_rounds(memory)
 
+  var marking = Marking.new(memory, roots, decisions, settings)
+  all_briefings = briefings.prepare(edit memory, decisions, marking.pause)
+  marking.send_first_messages(memory, all_briefings)
+  marking
+}
+
+// Sets up the machines, and gives the main computer the roots. Nothing is traced or sent yet.
+fn Marking.new(
+  memory: Memory,
+  roots: [Address],
+  decisions: [Decision],
+  settings: Settings,
+) -> Marking {
+  proved require decisions.map(decision => decision.page) == memory.cache.modified_pages()
+  proved require memory.is_within_extents()
+  claim briefings.is_pause_of(result.pause, memory, roots)
+  claim briefings.is_plan_of(result.pause, decisions)
+  claim result.fits(memory), result.is_ready()
+
   layout = memory.layout
   stale_pages = briefings.stale_pages(decisions)
   pause: ProofOnly<Pause> =
     proof_only(Pause { graph: memory.graph(roots), cache: memory.cache, stale_pages })
   proof briefings.the_plan_is_sound(pause, memory, roots, decisions)
   proof the_main_computer_has_whole_pages(pause)
-  var marking = Marking {
+  var main_marker = Marker.new(layout, proof_only(pause.main_share()))
+  add_roots(edit main_marker, roots)
+  Marking {
     layout,
     pause,
     stale_pages,
-    main_marker: Marker.new(layout, proof_only(pause.main_share())),
+    main_marker,
     servers: List.filled_by(memory.servers.size, number => Server.new(layout, number, pause)),
     rota: Rota.new(memory.servers.size),
     network: Network.new(memory.servers.size, settings),
   }
+}
 
-  all_briefings = briefings.prepare(edit memory, decisions, pause)
+// Whether the main computer has the roots, and nothing else has happened.
+spec fn Marking.is_ready(self) -> Bool {
+  @network.in_transit.is_empty()
+    and @rota.called.is_empty()
+    and (every root in @pause.graph.roots { @main_marker.has_seen(root) })
+    and (every address: Address { not @main_marker.has_passed_on(address) })
+    and every server in @servers {
+      not server.is_briefed()
+        and server.outbox.is_empty()
+        and every address: Address { not server.marker.has_passed_on(address) }
+    }
+}
+
+// Traces as far as the main computer can, and sends each server its briefing and its first batch.
+fn Marking.send_first_messages(edit self, memory: Memory, take all_briefings: List<Briefing>) {
+  proved require @fits(memory), @is_ready()
+  proved require all_briefings.size == @servers.size, briefings.are_full(@pause, all_briefings)
+  claim @is_between_rounds(memory), identical(@pause, old @pause)
+
   spec prepared = all_briefings
-  add_roots(edit marking.main_marker, roots)
-  spec unused = marking.main_marker
-  leaving = marking.trace_on_main(memory)
-  batches = routing.batches(layout, :main_computer, leaving)
+  leaving = @trace_on_main(memory)
+  batches = routing.batches(@layout, :main_computer, leaving)
   first = with_briefings(all_briefings, batches)
-  send_from_main(edit marking.network, first)
-  links_alone = first.sum(batch => Message { links: batch.message.links }.encode().size)
-  marking.briefing_bytes = marking.network.traffic.body_bytes - links_alone
+  send_from_main(edit @network, first)
+  @briefing_bytes = @network.traffic.body_bytes - bytes_without_briefings(first)
   proof the_first_messages_are_on_track(
-    marking.scene([]),
-    unused,
+    @scene([]),
+    old @main_marker,
     leaving,
     batches,
     first,
     prepared,
   )
-  proof scene.the_start_is_on_track(marking.scene([]), unused)
-  marking
+  proof scene.the_start_is_on_track(@scene([]), old @main_marker)
+}
+
+// A briefing has no size in bytes of its own, since it shares a stream of bits with its message's
+// links. So it's charged what it adds to the message, which is encoded again without it to see.
+fn bytes_without_briefings(batches: [Batch]) -> Int {
+  batches.sum(batch => Message { links: batch.message.links }.encode().size)
 }
 
 fn add_roots(edit marker: Marker, roots: [Address]) {
@@ -263,7 +305,7 @@ fn Marking.run_round(edit self, edit memory: Memory) {
   proof scene.reordering_the_mail_stays_on_track((old self).scene([]), @scene(arrived))
   for _at, envelope in arrived {
     // A message counts as mail until it has been read, so no link is ever unaccounted for.
-    invariant @fits(memory), @scene(arrived[_at..]).is_on_track(), @knows_who_is_busy()
+    invariant @fits(memory), @scene(arrived[_at..]).is_on_track(), @has_called_all_with_work()
 
     @deliver(envelope, edit memory, proof_only(arrived[_at + 1..]))
   }
@@ -272,8 +314,8 @@ fn Marking.run_round(edit self, edit memory: Memory) {
   @work_on_servers(memory)
 }
 
-// Whether each server that could trace some links now has been called.
-spec fn Marking.knows_who_is_busy(self) -> Bool {
+// Whether the rota has called each server that could trace some links now.
+spec fn Marking.has_called_all_with_work(self) -> Bool {
   every server in @servers {
     @rota.called.has(server.number) or not server.is_briefed() or server.marker.is_idle()
   }
@@ -285,8 +327,10 @@ fn Marking.deliver(
   edit memory: Memory,
   later: ProofOnly<List<Envelope>>,
 ) {
-  proved require @fits(memory), @scene([envelope] + later).is_on_track(), @knows_who_is_busy()
-  claim @fits(memory), @scene(later).is_on_track(), @knows_who_is_busy()
+  proved require @fits(memory),
+    @scene([envelope] + later).is_on_track(),
+    @has_called_all_with_work()
+  claim @fits(memory), @scene(later).is_on_track(), @has_called_all_with_work()
   claim identical(@pause, old @pause), identical(memory.cache, old memory.cache)
   claim @servers.size == old @servers.size, identical(@network, old @network)
   claim if (old self).is_covered() { @is_covered() }
@@ -339,7 +383,7 @@ fn Marking.work_on_servers(edit self, memory: Memory) {
   proved require @fits(memory),
     @scene([]).is_on_track(),
     @main_marker.is_idle(),
-    @knows_who_is_busy(),
+    @has_called_all_with_work(),
     @is_covered(),
     @are_called_in_credit()
   claim @is_between_rounds(memory), identical(@pause, old @pause)
