@@ -34,10 +34,12 @@ pub type Cache {
     if summary.is_modified { @frames.page_in(frame) is not none }
   }
 
-  // A changed word is always on a modified page.
+  // A changed word is always on a modified page, and no further in than its last change.
   claim every offset: Size {
     if @changed.has(offset) {
-      @summaries.get(@layout.page_of(offset)) is some(summary) and summary.is_modified
+      @summaries.get(@layout.page_of(offset)) is some(summary)
+        and summary.is_modified
+        and @layout.within_page(offset) < summary.price.end
     }
   }
 
@@ -129,10 +131,7 @@ pub fn Cache.store(edit self, address: Address, words: [u64], at_home: [u64]) {
   start = @offset_of(address) else panic("the page is in the cache")
 
   // A new object's words all differ, and follow the page's other changes. This is only for speed.
-  changes_end = @summaries[@layout.page_of(start)].price.end
-  if @layout.within_page(address) >= changes_end and are_all_new(words, at_home) {
-    return @put(start, words)
-  }
+  if @follows_changes(start) and are_all_new(words, at_home) { return @put(start, words) }
 
   for at, word in words {
     invariant @has_same_pages(old self)
@@ -146,10 +145,11 @@ pub fn Cache.store(edit self, address: Address, words: [u64], at_home: [u64]) {
   }
 }
 
-// Records changes from the offset on. If there's more than one word, none may have changed before.
+// Records a change to one word, or to a run of words that follow the page's other changes.
 inline fn Cache.put(edit self, start: Size, words: [u64]) {
   proved require @is_on_a_page(start),
     @layout.within_page(start) + words.size <= @layout.page_words()
+  proved require words.size == 1 or @follows_changes(start)
   claim @has_same_pages(old self)
   claim every each: Size {
     @changed_at(each) == (words.get(each - start) else (old self).changed_at(each))
@@ -161,12 +161,16 @@ inline fn Cache.put(edit self, start: Size, words: [u64]) {
     summary.price.remove_word(word)
   } else {
     summary.price.add_positions(@layout, @changed, start, words.size)
+    summary.is_modified = true
+    @changed.set(start, start + words.size)
   }
 
   summary.price.add_words(words)
-  summary.is_modified = true
   @words[start..start + words.size].copy_from(words)
-  @changed.set(start, start + words.size)
+}
+
+fn Cache.follows_changes(self, offset: Size) -> Bool {
+  @layout.within_page(offset) >= @summaries[@layout.page_of(offset)].price.end
 }
 
 fn are_all_new(words: [u64], at_home: [u64]) -> Bool {
