@@ -118,6 +118,8 @@ pub fn Memory.erase(edit self, page: Size) {
   claim @has_erased(old self, [page])
 
   (home, start) = @place_at_home(@layout.page_start(page))
+  prove @layout.page_of(@layout.page_start(page)) == page
+  prove @layout.within_page(@layout.page_start(page)) == 0
   @servers[home][start..start + @layout.page_words()][..@extent(page)].fill(0)
   @set_extent(page, 0)
   @cache.discard(page)
