@@ -171,10 +171,11 @@ pub fn Memory.store(edit self, address: Address, words: [u64]) {
 // Notes a use of the address's page, or fetches it if the cache doesn't have it.
 fn Memory.bring_in(edit self, address: Address) {
   claim @loses_nothing(old self)
+  claim @cache.offset_of(address) is not none
 
   if @cache.offset_of(address) is some(offset) { return @cache.note_use(offset) }
   if @cache.choose_victim() is some(victim) and @cache.is_modified(victim) { @write_back(victim) }
-  @cache.admit(@layout.page_of(address))
+  @cache.admit(@cache.layout.page_of(address))
 }
 
 // Sends a page's changes to its server. The page stays in the cache.
