@@ -49,8 +49,11 @@ spec fn Marking.is_covered(self) -> Bool {
   every server in @servers { server.is_covered(@network) }
 }
 
-spec fn Marking.are_called_in_credit(self) -> Bool {
-  every number in @rota.called { @network.has_credit(number) }
+// Whether each server that the rota may give a turn to has credit.
+spec fn Marking.is_rota_in_credit(self) -> Bool {
+  every number: Size {
+    if @rota.has(number) { @network.has_credit(number) }
+  }
 }
 
 // Between rounds, only a server that's waiting for its briefing has links that it hasn't traced.
@@ -58,6 +61,7 @@ spec fn Marking.is_between_rounds(self, memory: Memory) -> Bool {
   @fits(memory)
     and @scene([]).is_on_track()
     and @is_covered()
+    and @is_rota_in_credit()
     and @rota.called.is_empty()
     and @main_marker.is_idle()
     and every server in @servers { not server.is_briefed() or server.marker.is_idle() }
@@ -180,7 +184,7 @@ fn Marking.new(
 // Whether the main computer has the roots, and nothing else has happened.
 spec fn Marking.is_ready(self) -> Bool {
   @network.in_transit.is_empty()
-    and @rota.called.is_empty()
+    and (every number: Size { not @rota.has(number) })
     and (every root in @pause.graph.roots { @main_marker.has_seen(root) })
     and (every address: Address { not @main_marker.has_passed_on(address) })
     and every server in @servers {
@@ -334,8 +338,8 @@ fn Marking.deliver(
   claim identical(@pause, old @pause), identical(memory.cache, old memory.cache)
   claim @servers.size == old @servers.size, identical(@network, old @network)
   claim if (old self).is_covered() { @is_covered() }
-  claim every number in @rota.called {
-    (old @rota).called.has(number) or envelope.to == :server(number)
+  claim every number: Size {
+    @rota.has(number) == ((old @rota).has(number) or envelope.to == :server(number))
   }
 
   spec was = @scene([envelope] + later)
@@ -385,20 +389,19 @@ fn Marking.work_on_servers(edit self, memory: Memory) {
     @main_marker.is_idle(),
     @has_called_all_with_work(),
     @is_covered(),
-    @are_called_in_credit()
+    @is_rota_in_credit()
   claim @is_between_rounds(memory), identical(@pause, old @pause)
 
   turns = @rota.take_turns(@network.round)
   for _at, number in turns {
     invariant @fits(memory), @scene([]).is_on_track(), identical(@pause, old @pause)
     invariant @scene([]).is_shared_out(), @main_marker.is_idle(), @is_covered()
+    invariant @is_rota_in_credit(), @rota.called.is_empty()
+    invariant every later in turns[_at..] { @rota.has(later) }
     invariant every server in @servers {
-      (turns[_at..].has(server.number) and @network.has_credit(server.number))
-        or not server.is_briefed()
-        or server.marker.is_idle()
+      turns[_at..].has(server.number) or not server.is_briefed() or server.marker.is_idle()
     }
 
-    if @network.purses[number] == 0 { panic("a server with a turn holds credit") }
     spec was = @scene([])
     @servers[number].work(memory.servers[number], edit @network)
     proof scene.a_turn_stays_on_track(was, @scene([]), :server(number))

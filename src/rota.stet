@@ -14,13 +14,30 @@ pub type Rota {
   // A wait stays here even if a later message starts it again, and then gives a turn that's idle.
   waits: Deque<Wait> = Deque(),
 }
+  claim every server in @called { @has(server) }
 
-pub fn Rota.new(server_count: Size) -> Rota { Rota { places: List.filled(server_count, none) } }
+  // No two servers have the same place.
+  claim every server, place in @places {
+    if place is some(taken) {
+      taken < @next_place
+        and every other, its_place in @places { its_place != place or other == server }
+    }
+  }
+
+// Whether the server has been called, and not dismissed since.
+pub spec fn Rota.has(self, server: Size) -> Bool { @places.get(server) is some(some(_)) }
+
+pub fn Rota.new(server_count: Size) -> Rota {
+  claim every server: Size { not result.has(server) }
+
+  Rota { places: List.filled(server_count, none) }
+}
 
 // Gives a server that has had a message a turn in this round, and another when its wait ends. That
 // can't be before the end of an earlier wait.
 pub fn Rota.call(edit self, server: Size, wait_ends: Int) {
   require not (@waits.last() is some(latest) and latest.ends > wait_ends)
+  claim every each: Size { @has(each) == (each == server or (old self).has(each)) }
 
   if @places[server] is none {
     @places[server] = @next_place
@@ -32,7 +49,12 @@ pub fn Rota.call(edit self, server: Size, wait_ends: Int) {
 }
 
 // Call this once the server has given up its credit. It has no more turns until it's called again.
-pub fn Rota.dismiss(edit self, server: Size) { @places[server] = none }
+pub fn Rota.dismiss(edit self, server: Size) {
+  proved require @called.is_empty()
+  claim every each: Size { @has(each) == (each != server and (old self).has(each)) }
+
+  @places[server] = none
+}
 
 pub fn Rota.next_wait_end(self) -> Int? { @waits.first()?.ends }
 
@@ -40,6 +62,10 @@ pub fn Rota.next_wait_end(self) -> Int? { @waits.first()?.ends }
 pub fn Rota.take_turns(edit self, round: Int) -> List<Size> {
   claim @called.is_empty()
   claim every server in old @called { result.has(server) }
+  claim every server: Size { @has(server) == (old self).has(server) }
+
+  // Only a server that's on the rota has a turn, and it has just one.
+  claim every at, server in result { @has(server) and not result[at + 1..].has(server) }
 
   var turns = replace(edit @called, [])
   while @waits.first() is some(wait) and wait.ends <= round {
