@@ -134,7 +134,6 @@ pub fn Cache.store(edit self, address: Address, words: [u64], at_home: [u64]) {
   if @follows_changes(start) and are_all_new(words, at_home) { return @put(start, words) }
 
   for at, word in words {
-    invariant @has_same_pages(old self)
     invariant every each: Size {
       was = (old self).changed_at(each)
       is_put = 0 <= each - start < at and words[each - start] != (was else at_home[each - start])

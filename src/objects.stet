@@ -316,7 +316,6 @@ pub fn ObjectHeap.write(edit self, object: Object, offset: Size, bytes: Size) {
   end = object.links + (offset + bytes).ceil_div(word_bytes)
   var field = object.links + offset / word_bytes, words = [u64(0); words_at_a_time]
   while field < end {
-    invariant if (old @memory).is_within_extents() { @memory.is_within_extents() }
     invariant if (old @memory).is_within_extents() and object.is_well_placed(layout) {
       @has_same_cells(old self)
     }

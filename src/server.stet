@@ -300,6 +300,7 @@ pub fn Server.sweep(self, request: [u8], page_count: Size) -> List<u8> {
     }
   }
 
+  // None of the pages that were this server's to trace is stale, so its own marks judged them all.
   prove every address: Address {
     if @pause.offset_on(@number, address) is some(offset) {
       not @is_stale(@layout.page_of(offset))

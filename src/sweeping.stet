@@ -57,7 +57,6 @@ fn free_among(
   for page in pages {
     start: Address = layout.page_start(page)
     is_free = answers[layout.home(start)][layout.page_at_home(start)]
-    prove layout.page_of(start) == page
     if is_free { found.push(page) }
   }
 
