@@ -31,23 +31,16 @@
 - A page that's sent back is clean afterward. One that's traced here stays modified, unless it's
   freed.
 - A page that's cached but not modified is traced by its server.
-- Only a pause's traffic is counted, and not the paging between pauses.
 - Marks stay on the machine that made them, so listing the survivors costs no traffic.
-- Fetching everything is each page that the main computer doesn't have, once, with no charge for
-  asking. It leaves out pages on which an earlier pause left no object.
 - A server that holds no page yet takes no part in a pause. One whose pages are all free still does.
-- An idle server waits for eight times `--max-delay` before it repays its credit, and the report's
-  rounds include that wait. Each message that it gets starts the wait again.
-- With `--min-batch N`, a server holds back its batch for each machine, the main computer included,
-  until the round in which it has N different links, or until that wait is over. It then goes whole,
-  as one message, even if it never filled. The main computer holds nothing back.
+- Each message that a server gets starts its wait to repay its credit again.
+- `--min-batch N` also holds back a server's batch for the main computer. A batch leaves in the
+  round in which it has N different links, or when that wait is over, and goes whole, as one
+  message.
 - A server that sends some batches and holds others back keeps one batch's share of its credit. If
   it has too little credit for its batches and for any such share, it sends all of its links to the
   main computer to pass on, including any that it held back.
 - In a sweep, the main computer sends each server a byte, and then a bit for each of its pages that
   was traced here. The answer has a bit for each of the server's pages up to the heap's end. Each
   message is rounded up to whole bytes, has the usual packet headers, and carries no credit.
-- The report's `marking` line, `links`, `modified pages` and `overhead` count only marking.
-- Bytes alive are 8 for each of the survivors' slots, words of data and headers. An object has a
-  header on each of its pages.
 - The same workload and options always give the same report.

@@ -1,15 +1,122 @@
 # Send the Marker to the Memory
 
-`marker` simulates a main computer whose heap lives on remote memory servers. It replays a workload
-and pauses it. Each server then marks its own pages, and sends the others batches of the links that
-cross to theirs. It reports the survivors, and the traffic against fetching everything.
+`marker` is a simulator that shows how little network traffic it takes to find the garbage in a heap
+that lives on other machines.
+
+A mine's *process historian* is the program that records the readings of the plant's instruments,
+and keeps the recent ones for operators to look at. Its heap is too large for its own machine, the
+*main computer*, so most of the heap's pages live on remote *memory servers*. An ordinary garbage
+collector pauses the program and follows every link to mark what's still in use. That drags nearly
+every page across the network while the program waits, though most of each page is readings that
+the collector has no use for.
+
+`marker` sends the marking to the memory instead. It replays a workload and pauses it. Each server
+then marks its own pages, and sends the others only the links that cross to theirs. The report says
+which objects survived, and compares the traffic with that of fetching everything.
+
+## The simulated machines
+- The heap is cut into **pages**, of 4,096 bytes by default. A **stripe** is a run of pages that go
+  to the same server, 16 by default. The stripes are dealt out to the servers in turn.
+- The main computer holds a few pages in its **cache**. A page that it has changed there is
+  **modified**, and its server's copy is out of date.
+- Time in a pause goes in **rounds**. In each round, the machines read the messages that have
+  arrived, mark what they can, and send their own. A message takes one round, or as many as
+  `--max-delay` allows.
+- **Credit** is how the main computer knows that marking is over. It lends some with each message
+  that it sends, and a server has to put some in each of its own. When all of it has been repaid, no
+  message is in transit, and no server can send another.
+
+## An example
+[examples/pump.txt](examples/pump.txt) is this workload. It makes four objects and pauses, and then
+drops the only link to one of them and pauses again.
+
+    # A pump's readings, a day to an object. Each day links to the one before.
+    new pump 1 0
+    root pump
+    new monday 1 700000
+    new tuesday 1 700000
+    link tuesday 0 monday
+    new wednesday 1 700000
+    link wednesday 0 tuesday
+    link pump 0 wednesday
+    pause
+
+    # Monday expires. Tuesday's server still has the link to it, on a page that's now stale.
+    unlink tuesday 0
+    pause
+
+These commands build the program, and run that workload with a cache of four pages:
 
     stet build -o marker
     ./marker run examples/pump.txt --cache-pages 4 --pages --survivors
-    ./marker historian | ./marker run
-    ./marker historian --hours 2160 | ./marker run --sweep
 
-`historian` makes up three days of a mine's readings. This is the last of its three reports:
+It prints a report for each pause:
+
+    pause 1, at line 10
+      survivors         4 of 4 objects
+      modified pages    3 traced here, 1 sent back
+      marking           36 links in 30 messages, over 22 rounds
+      traffic           2,159 bytes
+        links           113
+        modified pages  9
+        overhead        2,037
+      fetch everything  2,134,080 bytes, for 513 pages
+      comparison        marking sent 0.10% as much
+      page  bytes to trace here  bytes to send back  method
+         0                    6                   8  trace here
+       345                    8                   8  send back
+       515                    6               4,347  trace here
+       516                    4               1,021  trace here
+      survivor pump
+      survivor monday
+      survivor tuesday
+      survivor wednesday
+    pause 2, at line 14
+      survivors         3 of 4 objects
+      modified pages    2 traced here, 1 sent back
+      marking           25 links in 18 messages, over 22 rounds
+      traffic           1,310 bytes
+        links           82
+        modified pages  7
+        overhead        1,221
+      fetch everything  2,134,080 bytes, for 513 pages
+      comparison        marking sent 0.06% as much
+      page  bytes to trace here  bytes to send back  method
+         0                    6                   8  trace here
+       173                    6                   4  send back
+       516                    4               1,021  trace here
+      survivor pump
+      survivor tuesday
+      survivor wednesday
+
+This is what each line of the second report means:
+
+| Line | What it means |
+|-|-|
+| `pause` | This is the second pause, and it's on line 14 of the workload. |
+| `survivors` | Three of the four objects can still be reached from a root. Monday was collected. |
+| `modified pages` | The main computer traced two of its modified pages itself, and sent the changes to the third back to its server. |
+| `marking` | The machines sent each other 25 links in 18 messages, and marking took 22 rounds. |
+| `traffic` | This is all that the machines sent in the pause, and the next three lines add up to it. Paging between pauses isn't counted. |
+| `links`, under it | These are the bytes that carried the links. |
+| `modified pages`, under it | These bytes told the servers which pages not to scan, and carried the changes that were sent back. |
+| `overhead`, under it | This is the credit, and a 64-byte header for each packet of up to 4,096 bytes. |
+| `fetch everything` | An ordinary collector would have fetched each of the 513 pages that aren't in the cache, once, with no charge for asking. That leaves out pages on which an earlier pause left no object. |
+| `comparison` | This is the traffic as a share of fetching everything. |
+| `page`, and its table | `--pages` lists each modified page, with the estimated cost of each method and the one that was chosen. |
+| `survivor` | `--survivors` names each survivor. |
+
+`./marker run --help` lists the options for the servers, pages, cache, delays and batches. The exit
+code is 1 for a mistake in the workload, and 2 for a wrong option, or input or output that fails.
+
+## A historian's workload
+`./marker historian` prints a made-up workload, with three days of a mine's readings and a pause at
+each midnight. It has 2,000 instruments, which a historian calls *tags*. With no file, `run` reads
+the workload from standard input:
+
+    ./marker historian | ./marker run
+
+This is the last of its three reports:
 
     pause 3, at line 490792
       survivors         99,287 of 147,250 objects
@@ -21,9 +128,6 @@ cross to theirs. It reports the survivors, and the traffic against fetching ever
         overhead        5,829
       fetch everything  36,895,040 bytes, for 8,869 pages
       comparison        marking sent 0.07% as much
-
-`./marker run --help` lists the options for the servers, pages, cache, delays and batches. The exit
-code is 1 for a mistake in the workload, and 2 for a wrong option, or input or output that fails.
 
 ## Workloads
 A workload has one step on each line, and `#` starts a comment. Slots and offsets count from 0.
@@ -40,18 +144,24 @@ A workload has one step on each line, and `#` starts a comment. Slots and offset
 ## How a pause works
 1. For each modified page, the main computer estimates the bytes to **trace it here** (the links in
    and out of it) and to **send it back** (the words that changed), and takes the lower.
-2. Each server gets a briefing, with the changes and a list of its stale pages. It scans nothing
-   before that, and passes links into stale pages on to the main computer.
+2. Each server gets a briefing, with the changes and a list of its *stale* pages, which are those
+   that the main computer traces. It scans nothing before that, and passes links into stale pages on
+   to the main computer.
 3. Each machine marks all that it can, and then sends one batch to each machine that it has links
    for. A batch is a sorted set of coded gaps, about a byte a link, and no link is sent twice by the
    same machine. With `--min-batch`, a server holds short batches back.
-4. Every message carries credit that the main computer lent. Marking ends when it's all repaid.
+4. A server that has heard nothing for eight times `--max-delay` rounds repays any credit that it
+   still has. Marking ends when it's all repaid, so the report's rounds include that wait.
 
 ## Sweeping
 Without `--sweep`, space is never reused. With it, each pause then frees the pages that hold no part
 of a survivor, and new objects take the lowest free pages that they fit on. Each machine judges the
 pages that it traced, so none is fetched, and there's one message to each server and one back.
-[NOTES.md](NOTES.md) has the exact rules. This is the historian's ninetieth day:
+[NOTES.md](NOTES.md) has the exact rules. This runs the historian for ninety days:
+
+    ./marker historian --hours 2160 | ./marker run --sweep
+
+This is the last of its reports:
 
     pause 90, at line 17446729
       survivors         101,234 of 149,752 objects
@@ -67,7 +177,10 @@ pages that it traced, so none is fetched, and there's one message to each server
       comparison        marking and sweeping sent 0.38% as much
 
 The `sweep` line has the pages that this pause freed, those still in use, and all those up to the
-heap's end. With `--survivors`, each survivor's line also gives its first page.
+heap's end. Its bytes alive are 8 for each of the survivors' slots, words of data and headers, and
+an object has a header on each of its pages. The `sweep` line under `traffic` has the sweep's
+messages with their packet headers, and the three above it count only marking, as the `marking` line
+does. With `--survivors`, each survivor's line also gives its first page.
 
 **Once its heap has settled, the historian sends about 160,000 bytes a pause,** or 0.38% of what
 fetching everything would. Settling takes about a month, and the rest of the year stays between
@@ -78,9 +191,8 @@ pages far more links cross between servers.
 once its whole page is freed. Above, 25 MB of survivors keep 30 MB of pages.
 
 ## What it sends
-In the report, `overhead` is the credit, and a 64-byte header for each packet of up to 4,096 bytes.
-It dominates when links cross one at a time, as in a scattered list, and marking can then cost more
-than fetching.
+The overhead dominates when links cross one at a time, as in a scattered list, whose neighbors are
+on different servers. **Marking can then cost more than fetching.**
 
 The share that marking sends depends on how many links cross between servers, and so on how the
 objects happen to fall on the stripes. It varies a lot from one historian to the next, and nothing

@@ -1,10 +1,10 @@
 // Helpers for the tests in command/, which run the real main on a simulated machine.
 import server/scenarios { run_command }
 
-const pump: [u8] = embed "../examples/pump.txt"
+pub const pump: [u8] = embed "../examples/pump.txt"
 
 pub fn with_tool(scene: fn()) {
-  scenarios.run(main, autostart: false, files: [("pump.txt", pump.utf8_lossy())], scene)
+  scenarios.run(main, autostart: false, files: [("examples/pump.txt", pump.utf8_lossy())], scene)
 }
 
 // Returns what a command prints. It has to succeed, and complain of nothing.

@@ -92,7 +92,7 @@ test "a wrong option or a missing file exits with 2" with scenarios {
     expect run_command("run x")
       == CommandResult { exit_code: 2, stderr: "marker: \"x\": no such file or folder\n" }
     for option in ["--servers 0", "--page-bytes 100", "--page-bytes 8", "--stripe-pages 3"] {
-      expect run_command("run pump.txt {option}").exit_code == 2
+      expect run_command("run examples/pump.txt {option}").exit_code == 2
     }
   })
 }

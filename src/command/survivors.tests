@@ -1,10 +1,10 @@
 // Which objects survive a pause, whatever the machines are like.
 import server/scenarios { run_command }
-import ../main { output_of, reports_on, with_tool }
+import ../main { output_of, pump, reports_on, with_tool }
 
 test "the example's last pause, in full" with scenarios {
   with_tool(() => {
-    output = output_of("run pump.txt --cache-pages 4 --pages --survivors")
+    output = output_of("run examples/pump.txt --cache-pages 4 --pages --survivors")
     expect output.count("pause ") == 2
     expect output.ends_with("""
       pause 2, at line 14
@@ -29,6 +29,23 @@ test "the example's last pause, in full" with scenarios {
   })
 }
 
+const readme: [u8] = embed "../../README.md"
+
+fn as_code_block(text: Str) -> Text {
+  text.lines().map(line => if line.is_empty() { "\n" } else { "    {line}\n" }).join("")
+}
+
+test "README.md shows the example's workload, its command and all that it prints" with scenarios {
+  arguments = "run examples/pump.txt --cache-pages 4 --pages --survivors"
+  with_tool(() => {
+    for shown in [pump.utf8_lossy(), output_of(arguments)] {
+      expect readme.contains("\n\n{as_code_block(shown)}\n")
+    }
+
+    expect readme.contains(as_code_block("./marker {arguments}"))
+  })
+}
+
 test "the machines' sizes and delays don't change the survivors" with scenarios {
   options = each(
     "--servers 1 --cache-pages 1",
@@ -38,7 +55,7 @@ test "the machines' sizes and delays don't change the survivors" with scenarios 
   )
 
   with_tool(() => {
-    output = run_command("run pump.txt --survivors {options}").stdout
+    output = run_command("run examples/pump.txt --survivors {options}").stdout
     expect output.ends_with("\n  survivor pump\n  survivor tuesday\n  survivor wednesday\n")
     expect output.contains("3 of 4 objects")
   })
