@@ -270,74 +270,81 @@ The simulator holds the whole heap in memory, and room for the cache's pages. Fo
 
 ## What's proved
 The proofs cover every layout, cache size, delay, minimum batch and loan of credit. They say what's
-true when a step finishes, and not that it finishes or that it never panics. They don't cover
-reading the workload, counting the bytes or printing the report.
+true when a step finishes, and not that it finishes or that it never panics. Each says only what's
+written here, and the next section has the jobs around it that are only tested.
 
-- **The survivors are exactly those of an ordinary trace of the newest data** (`Replay.pause` and
-  `marking.mark`). The proof goes from the words in memory, through the bytes of each message, to
-  the list of objects that are kept. [src/spec/graph.stet](src/spec/graph.stet) defines that trace
-  on the heap's words, so the proof stops there. That `new`, `link`, `unlink` and `write` store the
-  right words, and that `root` and `unroot` keep the right roots, is only tested.
+- **The survivors are exactly those of an ordinary trace of the newest words in memory**
+  (`Replay.pause` and `marking.mark`). The proof goes from those words, through the bytes of each
+  message, to the list of survivors. [src/spec/graph.stet](src/spec/graph.stet) defines that trace.
 - **No machine scans old data** (`marker.scan`). Each modified page is either on its server's list
   of stale pages, or has all of its changes in the briefing (`briefings.prepare`). A server scans
   nothing before its briefing, and no page on that list.
 - **Each modified page is handled once, by a method whose estimate is no higher than the other's**
-  (`Replay.pause`). That holds for any estimates. How good they are is only tested.
+  (`Replay.pause`). That holds whatever the estimates are.
 - **Marking ends only when it's done** (`marking.mark`). No message is in transit, no server has
   credit to send one, every server has had its briefing, and no machine has a link left to trace
   or is holding one back.
+- **A server holds credit whenever it has a turn to work** (`Marking.work_on_servers`).
 - **Holding back loses no link** (`Server.work`). The outbox in which a server holds its links
-  releases a batch, whole, as soon as it reaches the minimum (`Outbox.add`). That the server then
-  sends it at once, as one message, and doesn't send a short batch too early, is only tested.
+  releases a batch, whole, as soon as it reaches the minimum (`Outbox.add`).
 - **A machine picks each link for sending only once in a pause** (`Marker.trace`), and its outbox
-  repeats none (`Outbox.add` and `Outbox.take_all`). That the link then goes into just one message
-  is only tested.
+  repeats none (`Outbox.add` and `Outbox.take_all`).
 - **Paging never loses a write** (`Memory.load` and `Memory.store`). A load gives the newest value,
-  and a store changes just its own words, whatever is evicted. A pause changes no root, and no word
-  outside the pages that it frees.
+  and a store changes just its own words, whatever is evicted. A page is in the cache once it has
+  been brought in for either (`Memory.bring_in`). A pause changes no root, and no word outside the
+  pages that it frees.
 - **No object that's still there has any part on a free page, or overlaps another** (`Replay`).
   That's so after every step, and covers all of its headers, slots and data.
 - **A sweep frees no survivor's page, and frees each page in use that the trace doesn't reach**
   (`Replay.pause`). The proof goes from each machine's marks through the bytes of both messages.
-  That the trace reaches no page without a survivor, and so keeps none needlessly, is only tested.
-- **A freed page is zeros on its server, and isn't in the cache** (`Replay.pause`). That its room
-  in the cache is taken before any page is evicted is only tested.
+- **A freed page is zeros on its server, and isn't in the cache** (`Replay.pause`).
 - **A search for free pages finds the lowest run with room, if there is one** (`Space.take_run`).
-  The rest of placing is only tested: whether a new object goes in that run or right after the last
-  object, and that it's refused only if 32 GiB has no place for it.
 - **A message that's decoded says what was encoded** (`Message.encode` and `message.decode`).
 
 [src/spec/scene.stet](src/spec/scene.stet) has the argument that ties the machines together.
 
+Indexes and arithmetic that aren't proved safe are checked at run time. The program also checks as
+it runs that a message can be decoded, that its links are ascending, and that a page is clean before
+it's evicted.
+
 ## What's only tested
-- The survivors are those of a trace of the workload's own objects and links, and marking does end.
-  That's tried on random heaps with poisoned stale pages, reordered messages and scarce credit, and
-  on a historian with 1.5 million objects.
-- In the messages of a whole pause, no machine sends a link twice, even when it's short of credit.
-  All of their bytes are counted.
-- With `--min-batch`, the messages of each round are those of a slow model, on random heaps with
-  plenty of credit. What a server does when it's short of credit is tried on examples. The run with
-  100,000 tags was measured by hand.
-- With `--sweep`, the survivors and their data are the same as without, and a new object on a reused
-  page has only empty slots. Each object's place, and the report's pages, bytes alive and bytes sent
-  in sweeping, are those of a slow model. That's tried on random workloads and layouts.
-- Leaving out idle rounds and turns changes no message or delay. That's tried on random heaps,
-  against a model that runs them all. The estimates' totals are tried against counting afresh.
-- For each message, long delays and large pages take at most three times as long, and half a second.
-  That's tried on 48 drawn workloads, and on a few large ones.
-- The ninetieth day above, and that placing is quick among 500,000 gaps that are too short. Time and
-  memory for a year, and the traffic of the other days, were measured by hand.
-- The estimates, against the bytes that a page really adds to a pause, without the overhead.
+- **The workload's steps store the right words and roots,** so that the survivors are also those of
+  a trace of the workload's own objects and links. **Marking does end.** Both are tried on random
+  heaps with poisoned stale pages, reordered messages and scarce credit, and on a historian with 1.5
+  million objects.
+- **A link that's picked for sending goes into just one of that machine's messages,** even when
+  it's short of credit, and the report counts all of their bytes. That's tried on random heaps.
+- **With `--min-batch`, a server sends a full batch at once, as one message, and doesn't send a
+  short one too early.** The messages of each round are compared with a slow model's, on random
+  heaps with plenty of credit. What a server does when it's short of credit is tried on examples.
+- **A sweep keeps no page needlessly, and leaves the survivors and their data as they'd be without
+  it.** A new object on a reused page has only empty slots. The report's pages, bytes alive and
+  bytes sent in sweeping are those of a slow model. That's tried on random workloads and layouts.
+- **A new object goes in the right place,** which is either right after the last one or in the run
+  that the search found. That's compared with the same model. Examples show that an object is
+  refused only if 32 GiB has no place for it, and that a freed page's room in the cache is taken
+  before any page is evicted.
+- **The simulator's shortcuts change nothing.** Leaving out idle rounds and turns is tried on random
+  heaps, against a model that runs them all. The estimates' running totals are tried against
+  counting afresh.
+- **Long delays and large pages cost little time.** For the same number of messages, a run may take
+  at most three times as long with them, and half a second more. That's tried on 48 drawn workloads,
+  and on a few large ones. Another test shows that placing is quick among 500,000 gaps that are too
+  short.
+- **The estimates are compared with the bytes that a page really adds to a pause,** without the
+  overhead.
   - For one modified page, sending it back costs within two bytes of its estimate. Tracing it here
     costs from half to all of its estimate if its links are a page apart, and a twelfth of it for 60
     neighboring objects.
   - On a historian with 200 tags, a 48-page cache and 4-page stripes, the other method would save
     at most 20 bytes on any page.
-- On a historian with 500 tags, on one server and on four, choosing for each page sends less than
-  either method would alone. On the list and the rows above, it sends far more than sending back.
-- The tables of traffic above, the cost of fetching everything, reading a workload and the options,
-  and the report's wording.
+- **Choosing for each page sends less than either method would alone,** on a historian with 500
+  tags, on one server and on four. On the list and the rows under "What it sends", it sends far more
+  than sending back.
+- **The workload and the options are read correctly, and the report is right,** in its wording and
+  in the cost of fetching everything. That's tried on examples. Tests also check this page's first
+  example, its ninetieth day, its two tables of traffic and its figures for 65,535 servers' traffic.
 
-Indexes and arithmetic that aren't proved safe are checked at run time. So is that a message can be
-decoded, that its links are ascending, that a server holds credit when it has a turn, and that a
-page is clean before it's evicted.
+## What was only measured
+No test checks the table of times and memory, the traffic with 100,000 tags, or the traffic of a
+swept historian on days other than the ninetieth. Those figures were measured by hand.
