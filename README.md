@@ -19,6 +19,8 @@ which objects survived, and compares the traffic with that of fetching everythin
   to the same server, 16 by default. The stripes are dealt out to the servers in turn.
 - The main computer holds a few pages in its **cache**. A page that it has changed there is
   **modified**, and its server's copy is out of date.
+- An object **survives** a pause if a chain of links leads to it from a **root**. To **trace** a
+  page is to follow the links on it, and mark the objects that they reach.
 - Time in a pause goes in **rounds**. In each round, the machines read the messages that have
   arrived, mark what they can, and send their own. A message takes one round, or as many as
   `--max-delay` allows.
