@@ -309,6 +309,7 @@ pub fn Cache.discard(edit self, page: Size) {
 // Returns the page that the next `admit` will replace, or none if there's still room.
 pub fn Cache.choose_victim(edit self) -> Size? {
   claim @has_same_changes(old self)
+  claim (result is not none) == @frames.is_full()
 
   @frames.choose_victim()
 }

@@ -35,6 +35,10 @@ pub spec fn Frames.has_same_pages(self, other: Frames) -> Bool {
   @frame_of_page == other.frame_of_page
 }
 
+pub spec fn Frames.is_full(self) -> Bool {
+  @frames.size == @capacity and every frame in @frames { frame.page is not none }
+}
+
 pub fn Frames.new(capacity: Capacity) -> Frames { Frames { capacity } }
 
 // Counts the frames that have ever had a page.
@@ -62,8 +66,7 @@ pub fn Frames.choose_victim(edit self) -> Size? {
   claim every frame: Size { @page_in(frame) == (old self).page_in(frame) }
 
   // Nothing is evicted while there's room, such as a discarded page's.
-  claim (result is none)
-    == (@frames.size < @capacity or any frame in @frames { frame.page is none })
+  claim (result is not none) == @is_full()
 
   prove if @first_empty < @frames.size { @frames[@first_empty].page is none }
   if @has_room() { return none }
